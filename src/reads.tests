@@ -1,0 +1,52 @@
+import ./population { Count }
+import ./samples { fits_chance }
+
+type Reads = Int where 0 <= it <= 12
+
+fn score_of(lines: [(Int, Int)], coverage: Coverage) -> Score {
+  var evidence = Evidence {}
+  for (before, after) in lines { evidence.add(before, after, coverage) }
+  evidence.score()
+}
+
+test "reads never show a variant that the line doesn't have" {
+  var rng = random.new(1)
+  census = Census { counts: [Count { zeros: 4, ones: 0 }, Count { zeros: 0, ones: 4 }] }
+  expect sequence(census, 500, edit rng) == [0, 500]
+}
+
+test "reads are binomial" {
+  var rng = random.new(1)
+  census = Census { counts: List.filled(20_000, Count { zeros: 3, ones: 1 }) }
+  reads = sequence(census, 3, edit rng)
+  for ones, in_64 in [27.0, 27.0, 9.0, 1.0] {
+    expect fits_chance(reads.count(seen => seen == ones), reads.size, in_64 / 64.0)
+  }
+}
+
+test "lines that agree add up, and lines that disagree cancel out" {
+  expect score_of([(10, 30)], 50) == 16.50
+  expect score_of([(10, 30), (10, 30)], 50) == 33.00
+  expect score_of([(30, 10), (30, 10)], 50) == 33.00
+  expect score_of([(10, 30), (30, 10)], 50) == 0
+}
+
+test "a marker that shows only one variant scores 0" { expect score_of([(0, 0), (9, 9)], 9) == 0 }
+
+test "the highest coverage doesn't overflow" {
+  expect score_of([(0, 1_000_000_000)], 1_000_000_000) == 1_999_999_999
+}
+
+test "the score matches the textbook's formula" (lines: List<(Reads, Reads)>) {
+  var excess = 0.0, variance = 0.0
+  for (before, after) in lines {
+    (a, b, c, d) = (F64(after), F64(12 - after), F64(before), F64(12 - before))
+    n = a + b + c + d
+    excess += a - (a + b) * (a + c) / n
+    variance += (a + b) * (c + d) * (a + c) * (b + d) / (n * n * (n - 1.0))
+  }
+
+  expected = if variance == 0.0 { 0.0 } else { excess * excess / variance }
+  score = score_of(lines.map(((before, after)) => (Int(before), Int(after))), 12)
+  expect (F64(score.units) / 100.0 - expected).abs() < 0.00501
+}
