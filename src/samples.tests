@@ -2,6 +2,8 @@
 import ./genome { Genome, Marker }
 import ./haplotype { Haplotype, Variant }
 import ./population { Stock }
+import ./selection { Favored }
+import ./trial { Design }
 
 // Makes a genome from each marker's chromosome and centimorgans. The markers are m0, m1 and so on.
 pub fn genome_of(places: [(Str, F64)]) -> Genome {
@@ -24,5 +26,22 @@ pub fn stock_of(places: [(Str, F64)], founders: [Str]) -> Stock {
     genome: genome_of(places),
     founders: founders.map(founder => Haplotype.of(founder.bytes.map(b => Variant(b - '0')))),
     has_male_crossovers: false,
+  }
+}
+
+// A small experiment in which m0 is favored, m1 is close beside it with the same founders, m2 is on
+// another chromosome, and no founder has variant 1 at m3.
+pub fn small_design() -> Design {
+  Design {
+    stock: stock_of(
+      [("2", 0.0), ("2", 0.5), ("3", 0.0), ("3", 30.0)],
+      ["1100", "1110", "0000", "0010", "0000", "0010", "0000", "0010"],
+    ),
+    favored: [Favored { marker: 0, advantage: 0.5, dominance: 0.5 }],
+    population: 30,
+    generations: [3, 8],
+    replicates: 4,
+    coverage: 30,
+    seed: 1,
   }
 }

@@ -1,0 +1,91 @@
+// A trial is one simulated run of the whole experiment, with all of its replicate lines.
+import random
+import ./line { Census, breed_line }
+import ./population { PopulationSize, Stock }
+import ./reads { Coverage, Evidence, Score, sequence }
+import ./selection { Favored }
+
+pub type Amount = Int where 1 <= it <= 1_000_000_000
+
+pub data Design {
+  stock: Stock,
+  favored: List<Favored>,
+  population: PopulationSize,
+  // The generations at which the experiment might end, in rising order. A stage is an index here.
+  generations: List<Amount>,
+  // The most lines to try. Each trial is also scored with every smaller number.
+  replicates: Amount,
+  coverage: Coverage,
+  seed: Int,
+}
+
+pub type Purpose =
+  | calibration  // has no advantage, and sets the thresholds
+  | control      // has no advantage, and is judged, to measure false alarms
+  | selection    // has the advantages, and is judged
+
+pub data TrialId { purpose: Purpose, number: Int where 0 <= it < 1_000_000_000 }
+
+fn TrialId.stream(self) -> Int { 3 * @number + Int(@purpose) }
+
+// No two trials draw from the same stream of random numbers, whatever their purposes.
+pub proof fn trials_are_separate(a: TrialId, b: TrialId) {
+  claim (a.stream() == b.stream()) == (a == b)
+}
+
+// How a trial stands if it ends at one stage.
+pub data Outcome {
+  // Each line's true counts.
+  lines: List<Census> = [],
+  // `scores[n]` has each marker's score from the first n + 1 lines.
+  scores: List<List<Score>> = [],
+}
+
+pub type Trial {
+  pub readonly id: TrialId,
+  // Each line's true counts at generation 0.
+  pub readonly founded: List<Census>,
+  pub readonly stages: List<Outcome>,
+}
+
+pub fn run_trial(design: Design, id: TrialId) -> Trial {
+  claim result.id == id
+
+  // Calibration and control trials are neutral.
+  claim before breed_line(_, favored, _, _, _) {
+    if id.purpose == :selection {
+      identical(favored, design.favored[..])
+    } else {
+      favored.is_empty()
+    }
+  }
+
+  favored = if id.purpose == :selection { design.favored[..] } else { design.favored[..0] }
+  generations: List<Int> = [0] + design.generations.map(generation => Int(generation))
+  var trial = Trial { id, founded: [], stages: design.generations.map(_ => Outcome {}) }
+  var evidence = design.generations.map(_ => design.stock.genome.markers.map(_ => Evidence {}))
+  var line_seeds = random.stream(design.seed, id.stream())
+  for _ in 0..design.replicates {
+    // Breeding and each generation's reads have their own streams, so that a stage's outcome
+    // doesn't depend on which other stages were asked for.
+    seed = line_seeds.next()
+    var breeding = random.stream(seed, -1)
+    censuses = breed_line(design.stock, favored, design.population, generations, edit breeding)
+    reads = List.filled_by(generations.size, at => {
+      var sequencing = random.stream(seed, generations[at])
+      sequence(censuses[at], design.coverage, edit sequencing)
+    })
+
+    trial.founded.push(censuses[0])
+    for stage, edit outcome in trial.stages {
+      for marker, edit so_far in evidence[stage] {
+        so_far.add(reads[0][marker], reads[stage + 1][marker], design.coverage)
+      }
+
+      outcome.lines.push(censuses[stage + 1])
+      outcome.scores.push(evidence[stage].map(so_far => so_far.score()))
+    }
+  }
+
+  trial
+}
