@@ -1,0 +1,74 @@
+// The chance thresholds: how high a score has to be before drift is an unlikely reason for it.
+import parallel
+import ./reads { Score }
+import ./trial { Amount, Design, Trial, TrialId, run_trial }
+
+pub type Share = Decimal(6) where 0 < it < 1, "has to be above 0 and below 1"
+
+// A Share's units in the whole.
+pub const whole = 1_000_000
+
+// With fewer neutral trials than this, even their highest score is beaten too often.
+pub fn fewest_trials(false_alarms: Share) -> Int {
+  claim result >= 1
+  claim false_alarms.units * (result + 1) >= whole and false_alarms.units * result < whole
+
+  whole.ceil_div(false_alarms.units) - 1
+}
+
+// Picks a threshold from each neutral trial's highest score. One more neutral trial is as likely to
+// rank anywhere among these n, so if k of them reach the threshold, its chance of beating the
+// threshold is at most k / (n + 1).
+fn pick_threshold(peaks: [Score], false_alarms: Share) -> Score {
+  require peaks.size >= fewest_trials(false_alarms)
+  claim peaks.has(result)
+
+  // It's high enough to keep to the rate of false alarms,
+  claim (peaks.count(peak => peak > result) + 1) * whole <= false_alarms.units * (peaks.size + 1)
+
+  // and no lower one would be.
+  claim (peaks.count(peak => peak >= result) + 1) * whole > false_alarms.units * (peaks.size + 1)
+
+  rank = false_alarms.units * (peaks.size + 1) / whole
+  peaks.sorted()[peaks.size - rank]
+}
+
+// A threshold for each stage and number of lines. Only `calibrate` can make one.
+pub type Thresholds { by_stage: List<List<Score>> }
+
+pub fn calibrate(design: Design, trials: Amount, false_alarms: Share) -> Thresholds {
+  require trials >= fewest_trials(false_alarms)
+
+  peaks = parallel.filled_by(trials, number => {
+    peaks_of(run_trial(design, TrialId { purpose: :calibration, number }))
+  })
+
+  Thresholds {
+    by_stage: List.filled_by(design.generations.size, stage => {
+      List.filled_by(design.replicates, at => {
+        pick_threshold(peaks.map(trial => trial[stage][at]), false_alarms)
+      })
+    }),
+  }
+}
+
+// The highest score of any marker, for each stage and number of lines.
+fn peaks_of(trial: Trial) -> List<List<Score>> {
+  // Thresholds come from calibration trials alone.
+  proved require trial.id.purpose == :calibration
+
+  trial.stages.map(outcome => {
+    outcome.scores.map(scores => scores.max() else panic("a genome has a marker"))
+  })
+}
+
+pub fn Thresholds.at(self, stage: Size, lines: Int) -> Score { @by_stage[stage][lines - 1] }
+
+// Returns which markers this trial flags, if it ends at this stage with this many lines.
+pub fn Thresholds.judge(self, trial: Trial, stage: Size, lines: Int) -> List<Bool> {
+  // A trial that sets thresholds is never judged.
+  proved require trial.id.purpose != :calibration
+
+  threshold = @at(stage, lines)
+  trial.stages[stage].scores[lines - 1].map(score => score > threshold)
+}
