@@ -1,0 +1,141 @@
+// Runs all of a design's trials, and adds up what they found.
+import parallel
+import ./reads { Score }
+import ./thresholds { Share, Thresholds, calibrate, whole }
+import ./trial { Amount, Design, Purpose, Trial, TrialId, run_trial }
+
+// Each part holds a whole set of tallies, so this is about as many as there might be cores.
+const parallel_parts = 32
+
+pub data Method {
+  calibration_trials: Amount,
+  // There are this many trials with the advantages, and as many controls.
+  judged_trials: Amount,
+  false_alarms: Share,
+  // The share of trials that have to detect a favored variant.
+  power: Share,
+}
+
+// What became of one marker, added up over every line of every trial.
+pub data Fate {
+  ones_at_start: Int = 0,
+  ones_at_end: Int = 0,
+  lost: Int = 0,   // lines that ended without variant 1
+  fixed: Int = 0,  // lines that ended without variant 0
+}
+
+// How many trials flagged each marker, and how many flagged any.
+pub data Flags { by_marker: List<Int>, at_all: Int = 0 }
+
+// The totals of one purpose's trials at one stage. `flags[n]` is for the first n + 1 lines.
+pub data Tally { fates: List<Fate>, flags: List<Flags> }
+
+// The results for one population size and number of generations. `thresholds[n]` is for n + 1
+// lines.
+pub data Finding {
+  population: Int,
+  generations: Int,
+  thresholds: List<Score>,
+  selection: Tally,
+  control: Tally,
+}
+
+// Returns a finding for each of the design's stages.
+pub fn run_study(design: Design, method: Method) -> List<Finding> {
+  thresholds = calibrate(design, method.calibration_trials, method.false_alarms)
+  selection = judge_trials(design, thresholds, :selection, method.judged_trials)
+  control = judge_trials(design, thresholds, :control, method.judged_trials)
+  List.filled_by(design.generations.size, stage => Finding {
+    population: design.population,
+    generations: design.generations[stage],
+    thresholds: List.filled_by(design.replicates, at => thresholds.at(stage, at + 1)),
+    selection: selection[stage],
+    control: control[stage],
+  })
+}
+
+fn judge_trials(
+  design: Design,
+  thresholds: Thresholds,
+  purpose: Purpose,
+  trials: Amount,
+) -> List<Tally> {
+  proved require purpose != :calibration
+
+  markers = design.stock.genome.markers.size
+  empty = Tally {
+    fates: List.filled(markers, Fate {}),
+    flags: List.filled(design.replicates, Flags { by_marker: List.filled(markers, 0) }),
+  }
+
+  parallel.fold(
+    trials,
+    parallel_parts,
+    List.filled(design.generations.size, empty),
+    (edit tallies, number) => {
+      trial = run_trial(design, TrialId { purpose, number })
+      for stage, edit tally in tallies { tally.add_trial(trial, stage, thresholds) }
+    },
+    (edit tallies, take later) => {
+      for stage, edit tally in tallies { tally.merge(later[stage]) }
+    },
+  )
+}
+
+fn Tally.add_trial(edit self, trial: Trial, stage: Size, thresholds: Thresholds) {
+  proved require trial.id.purpose != :calibration
+
+  for line, census in trial.stages[stage].lines {
+    for marker, count in census.counts {
+      @fates[marker].merge(Fate {
+        ones_at_start: trial.founded[line].counts[marker].ones,
+        ones_at_end: count.ones,
+        lost: Int(count.ones == 0),
+        fixed: Int(count.zeros == 0),
+      })
+    }
+  }
+
+  for at, edit flags in @flags {
+    flagged = thresholds.judge(trial, stage, at + 1)
+    for marker, is_flagged in flagged { flags.by_marker[marker] += Int(is_flagged) }
+    flags.at_all += Int(flagged.has(true))
+  }
+}
+
+fn Tally.merge(edit self, other: Tally) {
+  for marker, edit fate in @fates { fate.merge(other.fates[marker]) }
+  for at, edit flags in @flags {
+    for marker, edit trials in flags.by_marker { trials += other.flags[at].by_marker[marker] }
+    flags.at_all += other.flags[at].at_all
+  }
+}
+
+fn Fate.merge(edit self, other: Fate) {
+  @ones_at_start += other.ones_at_start
+  @ones_at_end += other.ones_at_end
+  @lost += other.lost
+  @fixed += other.fixed
+}
+
+// Returns the fewest lines with which this marker was flagged often enough. A lucky result doesn't
+// count if a larger number of lines fell short, and it's none if the largest did.
+pub fn Tally.replicates_needed(self, marker: Size, method: Method) -> Int? {
+  claim if result is some(lines) {
+    1 <= lines <= @flags.size
+      and (every at in lines - 1..@flags.size { has_power(@flags[at].by_marker[marker], method) })
+      and (lines == 1 or not has_power(@flags[lines - 2].by_marker[marker], method))
+  }
+
+  claim if result is none and @flags.size > 0 {
+    not has_power(@flags[@flags.size - 1].by_marker[marker], method)
+  }
+
+  fewest_detections = (method.power.units * method.judged_trials).ceil_div(whole)
+  last_short = @flags.find_last_where(flags => flags.by_marker[marker] < fewest_detections) else -1
+  if last_short + 1 < @flags.size { last_short + 2 } else { none }
+}
+
+spec fn has_power(detections: Int, method: Method) -> Bool {
+  detections * 1_000_000 >= method.power.units * method.judged_trials
+}

@@ -1,0 +1,66 @@
+import ./samples { fits_chance, small_design }
+
+const method = Method { calibration_trials: 19, judged_trials: 40, false_alarms: 0.05, power: 0.8 }
+
+fn needed(detections: [Int]) -> Int? {
+  tally = Tally { fates: [], flags: detections.map(trials => Flags { by_marker: [trials] }) }
+  tally.replicates_needed(0, method)
+}
+
+test "the replicates needed are the fewest from which the power is always reached" {
+  expect needed([32, 40]) == 1
+  expect needed([10, 31, 32, 40]) == 3
+  expect needed([10, 33, 31, 40]) == 4
+  expect needed([10, 33, 31]) is none
+}
+
+test "the tallies match a plain count of the same trials" {
+  design = small_design()
+  purpose = each(Purpose.control, Purpose.selection)
+  trials = List.filled_by(40, number => run_trial(design, TrialId { purpose, number }))
+  neutral =
+    List.filled_by(19, number => run_trial(design, TrialId { purpose: :calibration, number }))
+  for stage, finding in run_study(design, method) {
+    expect (finding.population, finding.generations) == (30, [3, 8][stage])
+    tally = if purpose == :control { finding.control } else { finding.selection }
+    for at in 0..4 {
+      // At 5%, 19 neutral trials make their very highest score the threshold.
+      threshold =
+        neutral.flat_map(trial => trial.stages[stage].scores[at]).max() else panic("empty")
+      expect finding.thresholds[at] == threshold
+      scores = trials.map(trial => trial.stages[stage].scores[at])
+      expect tally.flags[at] == Flags {
+        by_marker: List.filled_by(4, marker => scores.count(row => row[marker] > threshold)),
+        at_all: scores.count(row => row.any(score => score > threshold)),
+      }
+    }
+
+    starts = trials.flat_map(trial => trial.founded)
+    ends = trials.flat_map(trial => trial.stages[stage].lines)
+    expect tally.fates == List.filled_by(4, marker => Fate {
+      ones_at_start: starts.sum(line => line.counts[marker].ones),
+      ones_at_end: ends.sum(line => line.counts[marker].ones),
+      lost: ends.count(line => line.counts[marker].ones == 0),
+      fixed: ends.count(line => line.counts[marker].ones == 60),
+    })
+  }
+}
+
+test "controls raise false alarms at the rate asked for" {
+  // Each study judges one control, so that every alarm is against a threshold of its own.
+  var alarms = 0
+  for seed in 0..1000 {
+    design = Design { ..small_design(), population: 10, generations: [3], replicates: 2, seed }
+    quick = Method { ..method, calibration_trials: 9, judged_trials: 1, false_alarms: 0.2 }
+    alarms += run_study(design, quick)[0].control.flags[1].at_all
+  }
+
+  expect fits_chance(alarms, 1000, 0.2)
+}
+
+test "more lines find a favored variant and its neighbor, but not an unlinked marker" {
+  flags = run_study(small_design(), Method { ..method, calibration_trials: 99 })[1].selection.flags
+  expect flags[0].by_marker[0] < flags[3].by_marker[0]
+  expect flags[3].by_marker[0] >= 30 and flags[3].by_marker[1] >= 30
+  expect flags[3].by_marker[2] <= 4 and flags[3].by_marker[3] == 0
+}
