@@ -11,6 +11,10 @@ pub data Fly { maternal: Haplotype, paternal: Haplotype }
 // What every line of an experiment has in common.
 pub data Stock { genome: Genome, founders: List<Haplotype>, has_male_crossovers: Bool }
 
+pub fn Stock.founders_differ(self, marker: Size) -> Bool {
+  @founders.any(founder => founder.variant_at(marker) != @founders[0].variant_at(marker))
+}
+
 // How many copies of each variant a line has at one marker.
 pub data Count { zeros: Int, ones: Int }
 
