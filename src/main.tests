@@ -45,6 +45,26 @@ test "the summary has a row for each design" with scenarios {
   })
 }
 
+test "the same seed gives the same report" with scenarios {
+  with_tool(() => expect run_command(usual) == run_command("{usual} --seed 1"))
+}
+
+test "each option reaches the simulation" with scenarios {
+  changed = each(
+    "{usual} --seed 2",
+    "{usual} --male-crossovers",
+    "{usual} --false-alarms 0.2",
+    usual.replace("=0.6", "=0.6:1"),
+    usual.replace("--coverage 30", "--coverage 31"),
+    usual.replace("--neutral-trials 39", "--neutral-trials 20"),
+  )
+  with_tool(() => {
+    (_, some(before)) = run_command(usual).stdout.cut_text("==") else panic("it has no details")
+    (_, some(after)) = run_command(changed).stdout.cut_text("==") else panic("it has no details")
+    expect before != after
+  })
+}
+
 test "a mistake in the options is refused" with scenarios {
   files = "founders rates --favor gene=0.1"
   sized = "{files} --population 9 --generations 2"

@@ -1,9 +1,12 @@
 // The report for people to read.
 import unicode { Align }
+import ./neighbors { Role, role_of }
 import ./population { Stock }
 import ./selection { Favored }
-import ./study { Finding, Method }
-import ./thresholds { Share }
+import ./study { Finding, Flags, Method, Tally }
+import ./thresholds { Share, whole }
+
+const most_carried_shown = 10
 
 pub data Report {
   stock: Stock,
@@ -14,7 +17,36 @@ pub data Report {
   findings: List<Finding>,
 }
 
-pub fn Report.text(self) -> Text { [@introduction(), @summary()].join("\n") }
+pub fn Report.text(self) -> Text {
+  roles = @roles()
+  var sections: List<Text> = [@introduction(), @summary()]
+  for finding in @findings {
+    generations = finding.generations.with_noun("generation", "generations")
+    sections.push("== {finding.population} flies, {generations} ==\n")
+    sections.push(@detections(finding, roles))
+    sections.push(@losses(finding, roles))
+    sections.push(@carried_along(finding, roles))
+  }
+
+  sections.join("\n")
+}
+
+// Each marker's role.
+pub fn Report.roles(self) -> List<Role> {
+  List.filled_by(
+    @stock.genome.markers.size,
+    marker => role_of(marker, @stock.genome.markers, @favored),
+  )
+}
+
+// The number of lines that a finding's fates add up.
+pub fn Report.lines_bred(self, finding: Finding) -> Int {
+  @method.judged_trials * finding.thresholds.size
+}
+
+pub fn Report.haplotypes_bred(self, finding: Finding) -> Int {
+  2 * finding.population * @lines_bred(finding)
+}
 
 fn Report.introduction(self) -> Text {
   markers = @stock.genome.markers
@@ -52,6 +84,112 @@ fn Report.summary(self) -> Text {
   "Replicates needed to detect each variant {goal}\n{table_of(rows)}"
 }
 
+fn Report.detections(self, finding: Finding, roles: [Role]) -> Text {
+  trials = @method.judged_trials
+  var rows: List<List<Text>> = [
+    ["Replicates", "Threshold", "False alarms"] + @favored_names() + ["Linked", "Unlinked"],
+  ]
+  for at, flags in finding.selection.flags {
+    var row: List<Text> = [
+      "{at + 1}",
+      "{finding.thresholds[at]}",
+      percent(finding.control.flags[at].at_all, trials),
+    ]
+    for variant in @favored {
+      row.push(percent_with_interval(flags.by_marker[variant.marker], trials))
+    }
+
+    row.push(ratio(flags_among(flags, roles, role => role is :linked(..)), trials).to_fixed(2))
+    row.push(ratio(flags_among(flags, roles, role => role is :unlinked), trials).to_fixed(2))
+    rows.push(row)
+  }
+
+  "Detection rates (95% interval), and neutral markers flagged per trial\n{table_of(rows)}"
+}
+
+fn flags_among(flags: Flags, roles: [Role], is_counted: fn(Role) -> Bool) -> Int {
+  var total = 0
+  for marker, role in roles {
+    if is_counted(role) { total += flags.by_marker[marker] }
+  }
+
+  total
+}
+
+fn Report.losses(self, finding: Finding, roles: [Role]) -> Text {
+  (lines, haplotypes) = (@lines_bred(finding), @haplotypes_bred(finding))
+  var rows: List<List<Text>> = [["Favored", "Start", "End", "Fixed", "Lost", "Lost in controls"]]
+  for variant in @favored {
+    fate = finding.selection.fates[variant.marker]
+    rows.push([
+      @name_of(variant.marker),
+      percent(fate.ones_at_start, haplotypes),
+      percent(fate.ones_at_end, haplotypes),
+      percent(fate.fixed, lines),
+      percent(fate.lost, lines),
+      percent(finding.control.fates[variant.marker].lost, lines),
+    ])
+  }
+
+  var text =
+    "Mean frequencies, and the share of lines that fixed or lost a variant\n{table_of(rows)}"
+  varied =
+    markers_where(roles, (marker, role) => role is not :favored and @stock.founders_differ(marker))
+  if not varied.is_empty() {
+    text += "  Neutral markers that lost a variant, per line: "
+    text += "{ratio(losses_among(finding.selection, varied), lines).to_fixed(2)} of {varied.size} "
+    text += "({ratio(losses_among(finding.control, varied), lines).to_fixed(2)} in controls)\n"
+  }
+
+  text
+}
+
+fn losses_among(tally: Tally, markers: [Size]) -> Int {
+  markers.sum(marker => tally.fates[marker].lost + tally.fates[marker].fixed)
+}
+
+// Lists the linked markers that were flagged more often than chance may flag any marker at all.
+fn Report.carried_along(self, finding: Finding, roles: [Role]) -> Text {
+  (trials, replicates) = (@method.judged_trials, finding.thresholds.size)
+  flagged = finding.selection.flags[replicates - 1].by_marker
+  var carried = markers_where(roles, (marker, role) => {
+    role is :linked(..) and flagged[marker] * whole > @method.false_alarms.units * trials
+  })
+
+  carried.sort_by(marker => -flagged[marker])
+
+  var text =
+    "Neutral markers carried along, with {replicates.with_noun("replicate", "replicates")}: "
+  if carried.is_empty() { return "{text}none\n" }
+  text += "{carried.size}"
+  if carried.size > most_carried_shown { text += " (the {most_carried_shown} most often flagged)" }
+
+  var rows: List<List<Text>> = [["Marker", "Neighbor", "cM", "Start", "End", "Flagged"]]
+  for marker in carried.first_items(most_carried_shown) {
+    :linked(neighbor, centimorgans) = roles[marker] else panic("only linked markers were kept")
+    fate = finding.selection.fates[marker]
+    rows.push([
+      @name_of(marker),
+      @name_of(neighbor),
+      centimorgans.to_fixed(2),
+      percent(fate.ones_at_start, @haplotypes_bred(finding)),
+      percent(fate.ones_at_end, @haplotypes_bred(finding)),
+      percent(flagged[marker], trials),
+    ])
+  }
+
+  "{text}\n{table_of(rows)}"
+}
+
+fn markers_where(roles: [Role], is_kept: fn(Size, Role) -> Bool) -> List<Size> {
+  var markers = List<Size>()
+  for marker, role in roles {
+    if is_kept(marker, role) { markers.push(marker) }
+  }
+
+  markers
+}
+
 fn Report.name_of(self, marker: Size) -> Text { @stock.genome.markers[marker].name }
 
 fn Report.favored_names(self) -> List<Text> { @favored.map(variant => @name_of(variant.marker)) }
@@ -62,3 +200,20 @@ fn table_of(rows: [List<Text>]) -> Text {
 }
 
 fn share_text(share: Share) -> Text { "{(share * 100).text().without_trailing_zeros()}%" }
+
+pub fn ratio(part: Int, total: Int) -> F64 { F64(part) / F64(total) }
+
+fn percent(part: Int, total: Int) -> Text { "{(100.0 * ratio(part, total)).to_fixed(1)}%" }
+
+// Adds Wilson's 95% interval, in whole percents, which is padded so that a column's rates line up.
+fn percent_with_interval(part: Int, total: Int) -> Text {
+  z = 1.959964
+  center = F64(part) + z * z / 2.0
+  margin = z * (F64(part) * ratio(total - part, total) + z * z / 4.0).sqrt()
+  (low, high) = (center - margin, center + margin)
+  scale = 100.0 / (F64(total) + z * z)
+
+  // With no successes, rounding could put the low end just under 0.
+  interval = "({(low * scale).abs().to_fixed(0)}-{(high * scale).to_fixed(0)})"
+  "{percent(part, total)} {interval.pad_start(8)}"
+}

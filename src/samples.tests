@@ -2,7 +2,9 @@
 import ./genome { Genome, Marker }
 import ./haplotype { Haplotype, Variant }
 import ./population { Stock }
+import ./report { Report }
 import ./selection { Favored }
+import ./study { Fate, Finding, Flags, Method, Tally }
 import ./trial { Design }
 
 // Makes a genome from each marker's chromosome and centimorgans. The markers are m0, m1 and so on.
@@ -44,4 +46,36 @@ pub fn small_design() -> Design {
     coverage: 30,
     seed: 1,
   }
+}
+
+// A report of `small_design` with made-up totals, from 10 trials of 2 lines of 5 flies.
+pub fn made_up_report() -> Report {
+  design = small_design()
+  selection = Tally {
+    fates: [fate(50, 180, 1, 12), fate(52, 170, 2, 9), fate(100, 98, 3, 4), fate(0, 0, 20, 0)],
+    flags: [
+      Flags { by_marker: [5, 4, 0, 0], at_all: 6 },
+      Flags { by_marker: [9, 7, 2, 0], at_all: 10 },
+    ],
+  }
+
+  control = Tally {
+    fates: [fate(48, 46, 8, 0), fate(48, 44, 7, 1), fate(102, 104, 2, 3), fate(0, 0, 20, 0)],
+    flags: [Flags { by_marker: [0, 0, 0, 0] }, Flags { by_marker: [0, 1, 1, 0], at_all: 1 }],
+  }
+
+  Report {
+    stock: design.stock,
+    favored: design.favored,
+    coverage: 30,
+    seed: 7,
+    method: Method { calibration_trials: 19, judged_trials: 10, false_alarms: 0.1, power: 0.875 },
+    findings: [
+      Finding { population: 5, generations: 8, thresholds: [12.50, 14.25], selection, control },
+    ],
+  }
+}
+
+fn fate(ones_at_start: Int, ones_at_end: Int, lost: Int, fixed: Int) -> Fate {
+  Fate { ones_at_start, ones_at_end, lost, fixed }
 }

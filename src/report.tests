@@ -1,0 +1,57 @@
+import ./samples { made_up_report, stock_of }
+import ./study { Fate }
+
+test "the whole report, worked out by hand" {
+  expect made_up_report().text() == """
+    4 markers on 2 chromosomes, 8 founders, 30 reads per marker, seed 7
+    Trials: 19 neutral to set thresholds, 10 with the advantages, 10 neutral controls
+    Favored: m0, advantage 0.5, dominance 0.5
+
+    Replicates needed to detect each variant in 87.5% of trials, with 10% false alarms
+      Flies  Generations  m0
+          5            8   2
+
+    == 5 flies, 8 generations ==
+
+    Detection rates (95% interval), and neutral markers flagged per trial
+      Replicates  Threshold  False alarms              m0  Linked  Unlinked
+               1      12.50          0.0%  50.0%  (24-76)    0.40      0.00
+               2      14.25         10.0%  90.0%  (60-98)    0.70      0.20
+
+    Mean frequencies, and the share of lines that fixed or lost a variant
+      Favored  Start    End  Fixed  Lost  Lost in controls
+           m0  25.0%  90.0%  60.0%  5.0%             40.0%
+      Neutral markers that lost a variant, per line: 0.90 of 2 (0.65 in controls)
+
+    Neutral markers carried along, with 2 replicates: 1
+      Marker  Neighbor    cM  Start    End  Flagged
+          m1        m0  0.50  26.0%  85.0%    70.0%
+
+    """
+}
+
+test "a marker that's only flagged as often as chance allows isn't carried along" {
+  var report = made_up_report()
+  report.findings[0].selection.flags[1].by_marker[1] = 1
+  expect report.text().ends_with("Neutral markers carried along, with 2 replicates: none\n")
+}
+
+test "a long list of carried markers is cut to the most often flagged" {
+  var report = made_up_report()
+  report.stock = stock_of(List.filled_by(13, at => ("2", F64(at))), ["1111111111111"])
+  report.findings[0].selection = Tally {
+    fates: List.filled(13, Fate {}),
+    flags: List.filled(2, Flags { by_marker: [10, 2, 3, 4, 5, 6, 7, 8, 9, 10, 9, 3, 2] }),
+  }
+
+  lines = report.carried_along(report.findings[0], report.roles()).lines()
+  expect lines[0]
+    == "Neutral markers carried along, with 2 replicates: 12 (the 10 most often flagged)"
+  expect lines[2..].map(line => line.trim().cut(' ').0)
+    == ["m9", "m8", "m10", "m7", "m6", "m5", "m4", "m3", "m2", "m11"]
+}
+
+test "an interval stays within 0 and 100" {
+  expect percent_with_interval(0, 200) == "0.0%    (0-2)"
+  expect percent_with_interval(200, 200) == "100.0% (98-100)"
+}
