@@ -3,6 +3,7 @@ import cli
 import io
 import system
 import ./advantages { parse_favored }
+import ./export { write_csv }
 import ./inputs { InputError, make_stock, parse_founders, parse_rates }
 import ./population { Stock }
 import ./reads { Coverage }
@@ -27,6 +28,7 @@ data Options {
   power: Share = 0.8,            // the share of experiments that should detect a favored variant
   male_crossovers: Bool,         // let males recombine too, as fruit flies don't
   seed: Int = 1,                 // the same seed gives the same report
+  csv: Bool,                     // print every marker's results as CSV, in place of the report
 }
   where not favor.is_empty(), "--favor is needed",
     population.values.all(size => size >= 2), "--population has to be at least 2, for both sexes"
@@ -127,7 +129,11 @@ fn main() -> u8 {
     return io.report(2, "drift: {system.unquoted_line(e.message)}")
   }
 
-  io.with_stdout(add => add(report.text())) catch e {
+  io.with_stdout(add => if options.csv {
+    write_csv(report, add)
+  } else {
+    add(report.text())
+  }) catch e {
     return io.report(3, "drift: the output is incomplete: {e}")
   }
 

@@ -65,6 +65,16 @@ test "each option reaches the simulation" with scenarios {
   })
 }
 
+test "--csv prints a header, and a row for each marker and number of replicates" with scenarios {
+  with_tool(() => {
+    lines = run_command("{usual} --csv").stdout.lines()
+    expect lines.size == 1 + 3 * 5
+    expect lines[15].ends_with(
+      ",same,3,2000000,unlinked,,,0.0000,0.0000,0.0000,0.0000,0.0000,1.0000,1.0000"
+    )
+  })
+}
+
 test "a mistake in the options is refused" with scenarios {
   files = "founders rates --favor gene=0.1"
   sized = "{files} --population 9 --generations 2"

@@ -1,0 +1,56 @@
+// The results for every marker as CSV, for plotting.
+import csv
+import io
+import ./report { Report, ratio }
+
+const columns: List<Text> = [
+  "population", "generations", "replicates", "threshold",
+  "marker", "chromosome", "position", "role", "neighbor", "neighbor_cm",
+  "flagged", "flagged_in_controls", "start", "end", "fixed", "lost", "lost_in_controls",
+]
+
+// Writes a row for each design, number of replicates and marker.
+pub fn write_csv(report: Report, add: fn([u8]) fails io.Error) {
+  markers = report.stock.genome.markers
+  roles = report.roles()
+  trials = report.method.judged_trials
+  var out = csv.Writer.for_programs(',', line_ending: :lf)
+  out.write_row(columns)
+  for finding in report.findings {
+    (lines, haplotypes) = (report.lines_bred(finding), report.haplotypes_bred(finding))
+    for at, threshold in finding.thresholds {
+      for index, marker in markers {
+        fate = finding.selection.fates[index]
+        role: List<Text> = match roles[index] {
+          :favored => ["favored", "", ""]
+          :linked(neighbor, centimorgans) => [
+            "linked",
+            markers[neighbor].name,
+            centimorgans.to_fixed(4),
+          ]
+          :unlinked => ["unlinked", "", ""]
+        }
+
+        design: List<Text> = [
+          "{finding.population}",
+          "{finding.generations}",
+          "{at + 1}",
+          "{threshold}",
+        ]
+        place: List<Text> = [marker.name, marker.chromosome, "{marker.position}"]
+        shares = [
+          ratio(finding.selection.flags[at].by_marker[index], trials),
+          ratio(finding.control.flags[at].by_marker[index], trials),
+          ratio(fate.ones_at_start, haplotypes),
+          ratio(fate.ones_at_end, haplotypes),
+          ratio(fate.fixed, lines),
+          ratio(fate.lost, lines),
+          ratio(finding.control.fates[index].lost, lines),
+        ]
+        out.write_row(design + place + role + shares.map(share => share.to_fixed(4)))
+      }
+
+      add(out.take_text())
+    }
+  }
+}

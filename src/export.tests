@@ -1,0 +1,18 @@
+import ./samples { made_up_report }
+
+test "the whole table, worked out by hand" {
+  var written = List<u8>()
+  write_csv(made_up_report(), bytes => written.extend(bytes))
+  expect written.utf8_lossy() == """
+    population,generations,replicates,threshold,marker,chromosome,position,role,neighbor,neighbor_cm,flagged,flagged_in_controls,start,end,fixed,lost,lost_in_controls
+    5,8,1,12.50,m0,2,1,favored,,,0.5000,0.0000,0.2500,0.9000,0.6000,0.0500,0.4000
+    5,8,1,12.50,m1,2,2,linked,m0,0.5000,0.4000,0.0000,0.2600,0.8500,0.4500,0.1000,0.3500
+    5,8,1,12.50,m2,3,3,unlinked,,,0.0000,0.0000,0.5000,0.4900,0.2000,0.1500,0.1000
+    5,8,1,12.50,m3,3,4,unlinked,,,0.0000,0.0000,0.0000,0.0000,0.0000,1.0000,1.0000
+    5,8,2,14.25,m0,2,1,favored,,,0.9000,0.0000,0.2500,0.9000,0.6000,0.0500,0.4000
+    5,8,2,14.25,m1,2,2,linked,m0,0.5000,0.7000,0.1000,0.2600,0.8500,0.4500,0.1000,0.3500
+    5,8,2,14.25,m2,3,3,unlinked,,,0.2000,0.1000,0.5000,0.4900,0.2000,0.1500,0.1000
+    5,8,2,14.25,m3,3,4,unlinked,,,0.0000,0.0000,0.0000,0.0000,0.0000,1.0000,1.0000
+
+    """
+}
