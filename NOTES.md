@@ -15,3 +15,26 @@
 4. With no advantage, an experiment flags a marker no more often than the rate that I asked for.
 5. The number of replicates that I'm told to use reached the detection rate that I asked for.
 6. The same inputs and seed give the same report.
+
+## Other rules that a user would notice
+- A line with an odd number of flies has one more female than males.
+- A variant that's missed when a line is founded counts as lost, even though breeding didn't lose it.
+- Start, End, Fixed and Lost are about variant 1, and are true values and not estimates from reads.
+  They're over all the lines that were bred, so they don't change with the replicates in a CSV row.
+- A marker is flagged for a change in either direction. A score that equals the threshold isn't
+  flagged. Scores are rounded to two places.
+- The replicates needed go by the measured rate, and not by its interval. A number that reached the
+  power doesn't count if a larger one fell short.
+- Linked means on a favored marker's chromosome, at any distance. A linked marker is carried along
+  if, with the most replicates, it's flagged in a larger share of trials than `--false-alarms`. The
+  report lists the ten most often flagged.
+- The count of neutral markers that lost a variant leaves out those at which all founders agree.
+  Favoring such a marker is refused.
+- An advantage may be 0 but not negative, and a dominance is from 0 to 1.
+- Too few neutral trials for the false alarm rate are refused: 5% needs 19.
+- Rows may come in any order, and markers may share a position but not a name. Every chromosome that
+  has a marker needs a rate that starts at or before its first one.
+- A design's results don't depend on which other sizes or generations were asked for, or on the
+  number of cores. The seed is 1 unless it's given.
+- Counts on the command line go up to a billion, which keeps the arithmetic in range. Memory and
+  time run out well before that.
