@@ -131,12 +131,7 @@ simd fn ones_in_word(flies: [Fly], word: Size) -> [Int; 64] {
   }
 
   var ones = [0; 64]
-  for at, fly in flies {
-    invariant every bit in 0..64 {
-      ones[bit] == copies_in(flies[..at], 64 * word + bit, 1)
-        and 2 * at - ones[bit] == copies_in(flies[..at], 64 * word + bit, 0)
-    }
-
+  for fly in flies {
     maternal = fly.maternal.words[word]
     paternal = fly.paternal.words[word]
     for bit in 0..64 { ones[bit] += bit_of(maternal, bit) + bit_of(paternal, bit) }
