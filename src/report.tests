@@ -1,4 +1,4 @@
-import ./samples { made_up_report, stock_of }
+import ./samples { made_up_comparison, made_up_report, stock_of }
 import ./study { Fate }
 
 test "the whole report, worked out by hand" {
@@ -26,6 +26,56 @@ test "the whole report, worked out by hand" {
     Neutral markers carried along, with 2 replicates: 1
       Marker  Neighbor    cM  Start    End  Flagged
           m1        m0  0.50  26.0%  85.0%    70.0%
+
+    """
+}
+
+test "each favored variant and each design has its own results, worked out by hand" {
+  expect made_up_comparison().text() == """
+    5 markers on 3 chromosomes, 4 founders, 100 reads per marker, seed -3
+    Trials: 9 neutral to set thresholds, 10 with the advantages, 10 neutral controls
+    Favored: m3, advantage 0.2, dominance 1
+    Favored: m1, advantage 0.4, dominance 0.5
+
+    Replicates needed to detect each variant in 60% of trials, with 20% false alarms
+      Flies  Generations      m3  m1
+          5            8  over 2   2
+         10           20       1   2
+
+    == 5 flies, 8 generations ==
+
+    Detection rates (95% interval), and neutral markers flagged per trial
+      Replicates  Threshold  False alarms              m3              m1  Linked  Unlinked
+               1      12.50         20.0%  20.0%   (6-51)  30.0%  (11-60)    0.10      0.00
+               2      14.25         10.0%  50.0%  (24-76)  60.0%  (31-83)    0.60      0.10
+
+    Mean frequencies, and the share of lines that fixed or lost a variant
+      Favored  Start    End  Fixed   Lost  Lost in controls
+           m3  52.0%  70.0%  25.0%   0.0%             25.0%
+           m1  25.0%  75.0%  30.0%  10.0%             40.0%
+      Neutral markers that lost a variant, per line: 0.85 of 3 (0.70 in controls)
+
+    Neutral markers carried along, with 2 replicates: 1
+      Marker  Neighbor    cM  Start    End  Flagged
+          m0        m1  1.50  45.0%  65.0%    40.0%
+
+    == 10 flies, 20 generations ==
+
+    Detection rates (95% interval), and neutral markers flagged per trial
+      Replicates  Threshold  False alarms               m3              m1  Linked  Unlinked
+               1       9.75          0.0%   70.0%  (40-89)  50.0%  (24-76)    0.50      0.10
+               2      10.05         30.0%  100.0% (72-100)  80.0%  (49-94)    1.20      0.00
+
+    Mean frequencies, and the share of lines that fixed or lost a variant
+      Favored  Start    End  Fixed  Lost  Lost in controls
+           m3  48.0%  95.0%  70.0%  0.0%             15.0%
+           m1  26.0%  85.0%  45.0%  5.0%             30.0%
+      Neutral markers that lost a variant, per line: 0.70 of 3 (0.25 in controls)
+
+    Neutral markers carried along, with 2 replicates: 2
+      Marker  Neighbor    cM  Start    End  Flagged
+          m2        m3  4.00  51.0%  90.0%    90.0%
+          m0        m1  1.50  49.0%  70.0%    30.0%
 
     """
 }

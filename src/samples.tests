@@ -76,6 +76,83 @@ pub fn made_up_report() -> Report {
   }
 }
 
+// Made-up totals for two designs, from 10 trials of 2 lines. The favored markers are m3 and then
+// m1, so that neither is the first marker, and each has a linked one.
+pub fn made_up_comparison() -> Report {
+  small = Finding {
+    population: 5,
+    generations: 8,
+    thresholds: [12.50, 14.25],
+    selection: Tally {
+      fates: fates([
+        (90, 130, 1, 2),
+        (50, 150, 2, 6),
+        (98, 110, 3, 4),
+        (104, 140, 0, 5),
+        (96, 92, 4, 3),
+      ]),
+      flags: [flags([1, 3, 0, 2, 0], 4), flags([4, 6, 2, 5, 1], 8)],
+    },
+    control: Tally {
+      fates: fates([
+        (94, 90, 3, 1),
+        (52, 48, 8, 0),
+        (100, 96, 2, 2),
+        (102, 98, 5, 1),
+        (98, 100, 4, 2),
+      ]),
+      flags: [flags([0, 1, 0, 0, 1], 2), flags([1, 0, 0, 0, 0], 1)],
+    },
+  }
+
+  large = Finding {
+    population: 10,
+    generations: 20,
+    thresholds: [9.75, 10.05],
+    selection: Tally {
+      fates: fates([
+        (196, 280, 0, 3),
+        (104, 340, 1, 9),
+        (204, 360, 0, 8),
+        (192, 380, 0, 14),
+        (200, 208, 2, 1),
+      ]),
+      flags: [flags([2, 5, 3, 7, 1], 9), flags([3, 8, 9, 10, 0], 10)],
+    },
+    control: Tally {
+      fates: fates([
+        (200, 204, 1, 0),
+        (96, 92, 6, 0),
+        (208, 200, 2, 1),
+        (196, 188, 3, 2),
+        (204, 196, 0, 1),
+      ]),
+      flags: [flags([0, 0, 0, 0, 0], 0), flags([0, 0, 2, 1, 1], 3)],
+    },
+  }
+
+  Report {
+    stock: stock_of(
+      [("2", 0.0), ("2", 1.5), ("3", 0.0), ("3", 4.0), ("4", 0.0)],
+      ["11110", "10111", "00001", "00000"],
+    ),
+    favored: [
+      Favored { marker: 3, advantage: 0.2, dominance: 1.0 },
+      Favored { marker: 1, advantage: 0.4, dominance: 0.5 },
+    ],
+    coverage: 100,
+    seed: -3,
+    method: Method { calibration_trials: 9, judged_trials: 10, false_alarms: 0.2, power: 0.6 },
+    findings: [small, large],
+  }
+}
+
+fn flags(by_marker: [Int], at_all: Int) -> Flags { Flags { by_marker, at_all } }
+
+fn fates(totals: [(Int, Int, Int, Int)]) -> List<Fate> {
+  totals.map(((start, end, lost, fixed)) => fate(start, end, lost, fixed))
+}
+
 fn fate(ones_at_start: Int, ones_at_end: Int, lost: Int, fixed: Int) -> Fate {
   Fate { ones_at_start, ones_at_end, lost, fixed }
 }
