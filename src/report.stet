@@ -68,12 +68,8 @@ fn Report.introduction(self) -> Text {
 fn Report.summary(self) -> Text {
   var rows: List<List<Text>> = [["Flies", "Generations"] + @favored_names()]
   for finding in @findings {
-    needs = @favored.map(variant => {
-      if finding.selection.replicates_needed(variant.marker, @method) is some(lines) {
-        "{lines}"
-      } else {
-        "over {finding.thresholds.size}"
-      }
+    needs = @replicates_needed(finding).map(answer => {
+      if answer is some(lines) { "{lines}" } else { "over {finding.thresholds.size}" }
     })
 
     rows.push(["{finding.population}", "{finding.generations}"] + needs)
@@ -82,6 +78,18 @@ fn Report.summary(self) -> Text {
   goal =
     "in {share_text(@method.power)} of trials, with {share_text(@method.false_alarms)} false alarms"
   "Replicates needed to detect each variant {goal}\n{table_of(rows)}"
+}
+
+// The replicates needed for each favored variant, in the order of `favored`.
+fn Report.replicates_needed(self, finding: Finding) -> List<Int?> {
+  claim result.size == @favored.size
+
+  // Each comes from the variant's own detections, in the trials that had the advantages.
+  claim every at, variant in @favored {
+    finding.selection.needs(variant.marker, @method, result[at])
+  }
+
+  @favored.map(variant => finding.selection.replicates_needed(variant.marker, @method))
 }
 
 fn Report.detections(self, finding: Finding, roles: [Role]) -> Text {

@@ -121,21 +121,25 @@ fn Fate.merge(edit self, other: Fate) {
 // Returns the fewest lines with which this marker was flagged often enough. A lucky result doesn't
 // count if a larger number of lines fell short, and it's none if the largest did.
 pub fn Tally.replicates_needed(self, marker: Size, method: Method) -> Int? {
-  claim if result is some(lines) {
-    1 <= lines <= @flags.size
-      and (every at in lines - 1..@flags.size { has_power(@flags[at].by_marker[marker], method) })
-      and (lines == 1 or not has_power(@flags[lines - 2].by_marker[marker], method))
-  }
-
-  claim if result is none and @flags.size > 0 {
-    not has_power(@flags[@flags.size - 1].by_marker[marker], method)
-  }
+  claim @needs(marker, method, result)
 
   fewest_detections = (method.power.units * method.judged_trials).ceil_div(whole)
   last_short = @flags.find_last_where(flags => flags.by_marker[marker] < fewest_detections) else -1
   if last_short + 1 < @flags.size { last_short + 2 } else { none }
 }
 
-spec fn has_power(detections: Int, method: Method) -> Bool {
-  detections * 1_000_000 >= method.power.units * method.judged_trials
+// Whether `answer` is the right number of replicates for this marker.
+pub spec fn Tally.needs(self, marker: Size, method: Method, answer: Int?) -> Bool {
+  if answer is some(lines) {
+    1 <= lines <= @flags.size
+      and (every at in lines - 1..@flags.size { @flags[at].has_power(marker, method) })
+      and (lines == 1 or not @flags[lines - 2].has_power(marker, method))
+  } else {
+    @flags.size == 0 or not @flags[@flags.size - 1].has_power(marker, method)
+  }
+}
+
+spec fn Flags.has_power(self, marker: Size, method: Method) -> Bool {
+  marker < @by_marker.size
+    and @by_marker[marker] * 1_000_000 >= method.power.units * method.judged_trials
 }

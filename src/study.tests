@@ -14,6 +14,12 @@ test "the replicates needed are the fewest from which the power is always reache
   expect needed([10, 33, 31]) is none
 }
 
+test "a detection rate that's a fraction of a trial short isn't enough" {
+  tally = Tally { fates: [], flags: [32, 33].map(trials => Flags { by_marker: [0, trials] }) }
+  expect tally.replicates_needed(1, Method { ..method, power: 0.800001 }) == 2
+  expect tally.replicates_needed(1, Method { ..method, power: 0.825001 }) is none
+}
+
 test "the tallies match a plain count of the same trials" {
   design = small_design()
   purpose = each(Purpose.control, Purpose.selection)
