@@ -80,6 +80,8 @@ pub fn parse_rates(text: Str) -> Rates {
 // Places the sites from `parse_founders` on the genetic map. It fails if the rates don't cover
 // them.
 pub fn make_stock(sites: [Site], rates: Rates, has_male_crossovers: Bool) -> Stock {
+  claim if succeeds { result.has_male_crossovers == has_male_crossovers }
+
   var markers = List<Marker>(), centimorgans = 0.0
   for at, site in sites {
     stretches = rates.by_chromosome.get(site.chromosome)

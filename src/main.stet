@@ -77,6 +77,8 @@ fn naming<T>(source: Str, parse: fn() -> T fails InputError) -> T {
 }
 
 fn load_stock(options: Options) -> Stock {
+  claim if succeeds { result.has_male_crossovers == options.male_crossovers }
+
   founders = read_file(options.founders.path())
   crossovers = read_file(options.crossovers.path())
   sites = naming(options.founders.text(), () => parse_founders(founders))
@@ -102,6 +104,12 @@ fn choose_method(options: Options) -> Method {
 }
 
 fn run(options: Options) -> Report {
+  // Every study is run as the options say,
+  claim before run_study(design, method) { options.asks_for(design) and options.judges_by(method) }
+
+  // and the report goes by the same rates and numbers of trials.
+  claim if succeeds { options.judges_by(result.method) }
+
   method = choose_method(options)
   stock = load_stock(options)
   favored = naming("--favor", () => parse_favored(options.favor, stock))
@@ -121,6 +129,22 @@ fn run(options: Options) -> Report {
   }
 
   Report { stock, favored, coverage: options.coverage, seed: options.seed, method, findings }
+}
+
+spec fn Options.asks_for(self, design: Design) -> Bool {
+  @population.values.has(design.population)
+    and design.generations == @generations.values
+    and design.replicates == @replicates
+    and design.coverage == @coverage
+    and design.seed == @seed
+    and design.stock.has_male_crossovers == @male_crossovers
+}
+
+spec fn Options.judges_by(self, method: Method) -> Bool {
+  method.calibration_trials == @neutral_trials
+    and method.judged_trials == @trials
+    and method.false_alarms == @false_alarms
+    and method.power == @power
 }
 
 fn main() -> u8 {

@@ -1,5 +1,6 @@
 // These tests run the real main on a simulated machine.
 import server/scenarios { run_command, start_command }
+import ./selection { Favored }
 
 const founders = """
   marker,chromosome,position,A,B,C,D
@@ -65,6 +66,73 @@ test "each option reaches the simulation" with scenarios {
   })
 }
 
+// The design that `founders rates --population 6 --generations 3` describes, with no other options.
+fn tiny_design() -> Design {
+  Design {
+    stock: make_stock(parse_founders(founders), parse_rates(rates), false),
+    favored: [],
+    population: 6,
+    generations: [3],
+    replicates: 10,
+    coverage: 80,
+    seed: 1,
+  }
+}
+
+// The report on these designs, made without the command line.
+fn report_on(designs: [Design], method: Method) -> Text {
+  Design { stock, favored, coverage, seed, .. } = designs[0]
+  findings = designs.flat_map(design => run_study(design, method))
+  Report { stock, favored, coverage, seed, method, findings }.text()
+}
+
+test "an option that's left out has its default" with scenarios {
+  design = Design {
+    ..tiny_design(),
+    favored: [Favored { marker: 3, advantage: 2.0, dominance: 0.5 }],
+  }
+
+  method = Method { calibration_trials: 400, judged_trials: 200, false_alarms: 0.05, power: 0.8 }
+  with_tool(() => {
+    expect run_command("founders rates --favor other=2 --population 6 --generations 3").stdout
+      == report_on([design], method)
+  })
+}
+
+test "the study is run with exactly the options given, however high or low" with scenarios {
+  (replicates, coverage, seed, method) = each(
+    (11, 7, -4, Method { calibration_trials: 7, judged_trials: 9, false_alarms: 0.25, power: 0.3 }),
+    (
+      2,
+      150,
+      5,
+      Method { calibration_trials: 99, judged_trials: 9, false_alarms: 0.01, power: 0.95 },
+    ),
+    (
+      1,
+      9,
+      0,
+      Method { calibration_trials: 450, judged_trials: 201, false_alarms: 0.1, power: 0.5 },
+    ),
+  )
+  var design = Design { ..tiny_design(), generations: [1, 3], replicates, coverage, seed }
+  design.stock.has_male_crossovers = true
+  design.favored = [
+    Favored { marker: 3, advantage: 2.0, dominance: 0.25 },
+    Favored { marker: 1, advantage: 0.5, dominance: 0.5 },
+  ]
+
+  var command = "founders rates --favor other=2:0.25 --favor near=0.5 --male-crossovers"
+  command += " --population 6,9 --generations 1,3 --replicates {replicates}"
+  command += " --coverage {coverage} --seed {seed}"
+  command += " --trials {method.judged_trials} --neutral-trials {method.calibration_trials}"
+  command += " --false-alarms {method.false_alarms} --power {method.power}"
+  with_tool(() => {
+    expect run_command(command).stdout
+      == report_on([design, Design { ..design, population: 9 }], method)
+  })
+}
+
 test "--csv prints a header, and a row for each marker and number of replicates" with scenarios {
   with_tool(() => {
     lines = run_command("{usual} --csv").stdout.lines()
@@ -94,6 +162,8 @@ test "a mistake in the options is refused" with scenarios {
       == "drift: --power: has to be above 0 and below 1 (see --help)"
     expect refusal("{sized} --neutral-trials 18")
       == "drift: --neutral-trials has to be at least 19 for so few false alarms"
+    expect refusal("{sized} --false-alarms 0.002")
+      == "drift: --neutral-trials has to be at least 499 for so few false alarms"
     expect refusal("{sized} --favor x=1") == "drift: --favor: x: there's no such marker"
   })
 }
