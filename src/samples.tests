@@ -48,6 +48,20 @@ pub fn small_design() -> Design {
   }
 }
 
+// A quick experiment whose 70 markers fill more than one word. Only m66 is favored.
+pub fn wide_design() -> Design {
+  founders: List<Text> = ["01".repeat(35), "10".repeat(35), "0".repeat(70)]
+  Design {
+    stock: stock_of(List.filled_by(70, at => ("2", 5.0 * F64(at))), founders.map(text => text[..])),
+    favored: [Favored { marker: 66, advantage: 2.0, dominance: 0.5 }],
+    population: 12,
+    generations: [4],
+    replicates: 2,
+    coverage: 15,
+    seed: 1,
+  }
+}
+
 // A report of `small_design` with made-up totals, from 10 trials of 2 lines of 5 flies.
 pub fn made_up_report() -> Report {
   design = small_design()

@@ -42,6 +42,18 @@ pub data Finding {
 
 // Returns a finding for each of the design's stages.
 pub fn run_study(design: Design, method: Method) -> List<Finding> {
+  // Thresholds are set for this design, at the rate of false alarms that was asked for.
+  claim before calibrate(calibrated, trials, false_alarms) {
+    identical(calibrated, design)
+      and trials == method.calibration_trials
+      and false_alarms == method.false_alarms
+  }
+
+  // A detection rate is out of as many trials as were run.
+  claim before judge_trials(judged, _, _, trials) {
+    identical(judged, design) and trials == method.judged_trials
+  }
+
   thresholds = calibrate(design, method.calibration_trials, method.false_alarms)
   selection = judge_trials(design, thresholds, :selection, method.judged_trials)
   control = judge_trials(design, thresholds, :control, method.judged_trials)

@@ -1,4 +1,4 @@
-import ./samples { fits_chance, small_design }
+import ./samples { fits_chance, small_design, wide_design }
 
 const method = Method { calibration_trials: 19, judged_trials: 40, false_alarms: 0.05, power: 0.8 }
 
@@ -50,6 +50,26 @@ test "the tallies match a plain count of the same trials" {
       fixed: ends.count(line => line.counts[marker].ones == 60),
     })
   }
+}
+
+test "thresholds and alarms go by every marker, at any rate of false alarms" {
+  // Of 199 neutral peaks and one more, 1% is the highest two.
+  (false_alarms, rank) = each((Share(0.005), 1), (0.01, 2), (0.049, 9), (0.05, 10), (0.5, 100))
+  design = wide_design()
+  finding = run_study(design, Method { ..method, calibration_trials: 199, false_alarms })[0]
+  threshold = peaks(design, :calibration, 199).sorted().reversed()[rank - 1]
+  expect finding.thresholds[1] == threshold
+  expect finding.control.flags[1].at_all
+    == peaks(design, :control, 40).count(peak => peak > threshold)
+  expect finding.selection.flags[1].at_all
+    == peaks(design, :selection, 40).count(peak => peak > threshold)
+}
+
+// Each trial's highest score, with two lines.
+fn peaks(design: Design, purpose: Purpose, trials: Amount) -> List<Score> {
+  List.filled_by(trials, number => {
+    run_trial(design, TrialId { purpose, number }).stages[0].scores[1].max() else panic("empty")
+  })
 }
 
 test "controls raise false alarms at the rate asked for" {

@@ -38,6 +38,7 @@ pub type Thresholds { by_stage: List<List<Score>> }
 
 pub fn calibrate(design: Design, trials: Amount, false_alarms: Share) -> Thresholds {
   require trials >= fewest_trials(false_alarms)
+  claim before pick_threshold(peaks, rate) { peaks.size == trials and rate == false_alarms }
 
   peaks = parallel.filled_by(trials, number => {
     peaks_of(run_trial(design, TrialId { purpose: :calibration, number }))
@@ -56,10 +57,19 @@ pub fn calibrate(design: Design, trials: Amount, false_alarms: Share) -> Thresho
 fn peaks_of(trial: Trial) -> List<List<Score>> {
   // Thresholds come from calibration trials alone.
   proved require trial.id.purpose == :calibration
+  claim result.size == trial.stages.size
+  claim every stage, outcome in trial.stages {
+    result[stage].size == outcome.scores.size
+      and every at, scores in outcome.scores { is_peak(result[stage][at], scores) }
+  }
 
   trial.stages.map(outcome => {
     outcome.scores.map(scores => scores.max() else panic("a genome has a marker"))
   })
+}
+
+spec fn is_peak(peak: Score, scores: [Score]) -> Bool {
+  scores.has(peak) and every score in scores { score <= peak }
 }
 
 pub fn Thresholds.at(self, stage: Size, lines: Int) -> Score { @by_stage[stage][lines - 1] }
@@ -68,6 +78,13 @@ pub fn Thresholds.at(self, stage: Size, lines: Int) -> Score { @by_stage[stage][
 pub fn Thresholds.judge(self, trial: Trial, stage: Size, lines: Int) -> List<Bool> {
   // A trial that sets thresholds is never judged.
   proved require trial.id.purpose != :calibration
+
+  // A trial raises an alarm just when its peak beats the threshold, which was picked from peaks.
+  claim every peak: Score {
+    if is_peak(peak, trial.stages[stage].scores[lines - 1]) {
+      result.has(true) == (peak > @at(stage, lines))
+    }
+  }
 
   threshold = @at(stage, lines)
   trial.stages[stage].scores[lines - 1].map(score => score > threshold)
