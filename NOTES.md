@@ -6,13 +6,18 @@
 - **Is the chance threshold for one marker or for the whole genome?** It's for all the given markers
   together, since the researcher won't know beforehand which one is favored. To plan a test of a
   single candidate, give only that marker.
+- **Should the false alarm rate hold for nearly every run, and not just on average?** It holds on
+  average (rule 4), as is usual for a simulated threshold. A safety margin would raise the
+  thresholds, and with them the replicates needed.
 - **Can a marker have more than two variants?** It has two, written 0 and 1, as most SNPs do.
 
 ## Rules that must always hold
 1. The variant counts at each marker total exactly twice the population.
 2. A variant that a line has lost never returns.
 3. Thresholds come from separate neutral trials, and never from the trials being judged.
-4. With no advantage, an experiment flags a marker no more often than the rate that I asked for.
+4. With no advantage, the chance that an experiment flags any marker is at most the rate that I
+   asked for, on average over the neutral trials that set its threshold. That's for each design and
+   number of replicates by itself. One run's threshold may give a higher rate or a lower one.
 5. The number of replicates that I'm told to use reached the detection rate that I asked for.
 6. The same inputs and seed give the same report.
 

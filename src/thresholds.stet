@@ -1,4 +1,6 @@
 // The chance thresholds: how high a score has to be before drift is an unlikely reason for it.
+part proofs/thresholds
+
 import parallel
 import ./reads { Score }
 import ./trial { Amount, Design, Trial, TrialId, run_trial }
@@ -24,13 +26,17 @@ fn pick_threshold(peaks: [Score], false_alarms: Share) -> Score {
   claim peaks.has(result)
 
   // It's high enough to keep to the rate of false alarms,
-  claim (peaks.count(peak => peak > result) + 1) * whole <= false_alarms.units * (peaks.size + 1)
+  claim is_high_enough(result, peaks, false_alarms)
 
   // and no lower one would be.
   claim (peaks.count(peak => peak >= result) + 1) * whole > false_alarms.units * (peaks.size + 1)
 
   rank = false_alarms.units * (peaks.size + 1) / whole
   peaks.sorted()[peaks.size - rank]
+}
+
+spec fn is_high_enough(threshold: Score, peaks: [Score], false_alarms: Share) -> Bool {
+  (peaks.count(peak => peak > threshold) + 1) * whole <= false_alarms.units * (peaks.size + 1)
 }
 
 // A threshold for each stage and number of lines. Only `calibrate` can make one.
