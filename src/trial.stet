@@ -60,6 +60,18 @@ pub fn run_trial(design: Design, id: TrialId) -> Trial {
     }
   }
 
+  // Every line is bred and sequenced as the design says.
+  claim before breed_line(stock, _, size, _, _) {
+    identical(stock, design.stock) and size == design.population
+  }
+
+  claim before sequence(_, coverage, _) { coverage == design.coverage }
+
+  // The first random stream that's opened is this trial's own, and it seeds all of the lines.
+  claim before random.stream(seed, index) {
+    random.stream called or (seed == design.seed and index == id.stream())
+  }
+
   favored = if id.purpose == :selection { design.favored[..] } else { design.favored[..0] }
   generations: List<Int> = [0] + design.generations.map(generation => Int(generation))
   var trial = Trial { id, founded: [], stages: design.generations.map(_ => Outcome {}) }

@@ -1,4 +1,4 @@
-import ./samples { small_design }
+import ./samples { fits_chance, small_design, stock_of }
 
 fn first_trial(design: Design, purpose: Purpose) -> Trial {
   run_trial(design, TrialId { purpose, number: 0 })
@@ -43,4 +43,46 @@ test "with deep reads, a score compares generation 0 with its own stage in the l
       expect outcome.scores[at][3] == 0
     }
   }
+}
+
+// With one line and one read, the score is 1 if the reads at the start and the end differ, or
+// else 0.
+fn reads_differ(trial: Trial, stage: Size) -> Bool { trial.stages[stage].scores[0][0] > 0 }
+
+// Neutral trials of one line of two flies, with one read of one marker at generations 0, 1 and 2.
+fn one_read_trials() -> List<Trial> {
+  design = Design {
+    stock: stock_of([("2", 0.0)], ["0", "1"]),
+    favored: [],
+    population: 2,
+    generations: [1, 2],
+    replicates: 1,
+    coverage: 1,
+    seed: 1,
+  }
+
+  List.filled_by(8000, number => run_trial(design, TrialId { purpose: :control, number }))
+}
+
+// How many of such a line's four haplotypes had variant 1 in each generation.
+fn copies(trial: Trial) -> [Int; 3] {
+  ends = trial.stages.map(outcome => outcome.lines[0].counts[0].ones)
+  [trial.founded[0].counts[0].ones, ends[0], ends[1]]
+}
+
+test "each generation's reads are drawn independently of the others" {
+  // Where a line started and stayed at a half, its three reads are three tosses of a coin.
+  even = one_read_trials().filter(trial => copies(trial) == [2, 2, 2])
+  expect even.size > 400
+  outcomes = even.map(trial => (reads_differ(trial, 0), reads_differ(trial, 1)))
+  for outcome in [(false, false), (false, true), (true, false), (true, true)] {
+    expect fits_chance(outcomes.count(seen => seen == outcome), even.size, 0.25)
+  }
+}
+
+test "the reads are drawn independently of the founders that a line was given" {
+  // Where a line lost its only copy, the reads differ just if the first one was of that copy.
+  lost = one_read_trials().filter(trial => copies(trial)[0] == 1 and copies(trial)[2] == 0)
+  expect lost.size > 600
+  expect fits_chance(lost.count(trial => reads_differ(trial, 1)), lost.size, 0.25)
 }
