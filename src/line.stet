@@ -7,7 +7,7 @@ import ./selection { Favored }
 pub data Census { counts: List<Count> }
 
 // Whether every variant that's missing from `earlier` is missing from `later` too.
-spec fn keeps_losses(earlier: Census, later: Census) -> Bool {
+pub spec fn keeps_losses(earlier: Census, later: Census) -> Bool {
   earlier.counts.size == later.counts.size and every marker, count in earlier.counts {
     (count.zeros != 0 or later.counts[marker].zeros == 0)
       and (count.ones != 0 or later.counts[marker].ones == 0)

@@ -11,6 +11,13 @@ pub type Score = Decimal(2)
 
 // Returns how many of each marker's reads show variant 1. Each read is of a random haplotype.
 pub fn sequence(census: Census, coverage: Coverage, edit rng: Rng) -> List<Int> {
+  claim result.size == census.counts.size
+
+  // A variant that the line has lost isn't in its reads either.
+  claim every marker, count in census.counts {
+    (count.ones != 0 or result[marker] == 0) and (count.zeros != 0 or result[marker] == coverage)
+  }
+
   census.counts.map(count => {
     var ones = 0
     for _ in 0..coverage {

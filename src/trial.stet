@@ -1,6 +1,6 @@
 // A trial is one simulated run of the whole experiment, with all of its replicate lines.
 import random
-import ./line { Census, breed_line }
+import ./line { Census, breed_line, keeps_losses }
 import ./population { PopulationSize, Stock }
 import ./reads { Coverage, Evidence, Score, sequence }
 import ./selection { Favored }
@@ -48,8 +48,34 @@ pub type Trial {
   pub readonly stages: List<Outcome>,
 }
 
+spec fn Trial.has_sound_counts(self, size: Int) -> Bool {
+  (every start in @founded { adds_up(start, size) })
+    and (every outcome in @stages {
+      (every end in outcome.lines { adds_up(end, size) }) and follows(@founded, outcome.lines)
+    })
+    and every later in 0..@stages.size {
+      every earlier in 0..later { follows(@stages[earlier].lines, @stages[later].lines) }
+    }
+}
+
+spec fn adds_up(census: Census, size: Int) -> Bool {
+  every count in census.counts {
+    count.zeros >= 0 and count.ones >= 0 and count.zeros + count.ones == 2 * size
+  }
+}
+
+// Whether each line still lacks every variant that it lacked earlier.
+spec fn follows(earlier: [Census], later: [Census]) -> Bool {
+  earlier.size == later.size and every line, census in earlier { keeps_losses(census, later[line]) }
+}
+
 pub fn run_trial(design: Design, id: TrialId) -> Trial {
   claim result.id == id
+  claim result.founded.size == design.replicates and result.stages.size == design.generations.size
+
+  // The counts that a trial hands on total twice the population, and no lost variant returns.
+  claim result.has_sound_counts(design.population)
+  claim every start in result.founded { start.counts.size == design.stock.genome.markers.size }
 
   // Calibration and control trials are neutral.
   claim before breed_line(_, favored, _, _, _) {
@@ -78,6 +104,8 @@ pub fn run_trial(design: Design, id: TrialId) -> Trial {
   var evidence = design.generations.map(_ => design.stock.genome.markers.map(_ => Evidence {}))
   var line_seeds = random.stream(design.seed, id.stream())
   for _ in 0..design.replicates {
+    invariant trial.has_sound_counts(design.population)
+
     // Breeding and each generation's reads have their own streams, so that a stage's outcome
     // doesn't depend on which other stages were asked for.
     seed = line_seeds.next()
@@ -89,7 +117,13 @@ pub fn run_trial(design: Design, id: TrialId) -> Trial {
     })
 
     trial.founded.push(censuses[0])
+    spec before = trial.stages
     for stage, edit outcome in trial.stages {
+      invariant every at in 0..trial.stages.size {
+        trial.stages[at].lines
+          == if at < stage { before[at].lines + [censuses[at + 1]] } else { before[at].lines }
+      }
+
       for marker, edit so_far in evidence[stage] {
         so_far.add(reads[0][marker], reads[stage + 1][marker], design.coverage)
       }
