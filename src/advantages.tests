@@ -1,4 +1,4 @@
-import ./samples { small_design }
+import ./samples { small_design, stock_of }
 
 fn refused(pairs: [(Text, Text)]) -> Text {
   _ = parse_favored(pairs, small_design().stock) catch e { return e.message }
@@ -24,4 +24,11 @@ test "an advantage that can't be simulated is refused" {
   expect refused([("m0", each("1:1.1", "1:-1"))]) == "m0: the dominance has to be from 0 to 1"
   expect refused([("m0", "1e200"), ("m1", "1e200")])
     == "m1: the advantages are too large to multiply"
+}
+
+test "whether the founders differ goes by the marker that's named" {
+  founders: List<Text> = ["0".repeat(70), "1{"0".repeat(68)}1"]
+  stock = stock_of(List.filled(70, ("2", 0.0)), founders.map(text => text[..]))
+  expect parse_favored([("m69", "0.1")], stock)[0].marker == 69
+  expect parse_favored([("m64", "0.1")], stock) fails InputError { .. }
 }

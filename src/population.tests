@@ -48,6 +48,30 @@ test "each founder has an equal share of a new line" {
   expect fits_chance(line.counts()[0].ones, 20_000, 0.25)
 }
 
+test "the last of many founders has its share too" {
+  founders = List.filled_by(300, at => if at == 299 { "1" } else { "0" })
+  var rng = random.new(1)
+  line = Population.found(stock_of([("2", 0.0)], founders), 30_000, edit rng)
+  expect fits_chance(line.counts()[0].ones, 60_000, 1.0 / 300.0)
+}
+
+test "every fly can be a parent, and the odd one out is a mother" {
+  // Each fly is the only one with variant 1 at the marker that has its number.
+  stock = stock_of([("2", 0.0), ("2", 1.0), ("2", 2.0)], ["100", "010", "001"])
+  flies = stock.founders.map(founder => Fly { maternal: founder, paternal: founder })
+  var rng = random.new(1), children = List<Fly>()
+  for _ in 0..1000 {
+    var line = Population { markers: 3, flies: copy flies, spare: copy flies }
+    line.breed(stock, [], edit rng)
+    children.extend(line.flies)
+  }
+
+  expect children.all(child => child.paternal == stock.founders[1])
+  for mother in [0, 2] {
+    expect fits_chance(children.count(child => child.maternal == stock.founders[mother]), 3000, 0.5)
+  }
+}
+
 test "drift removes diversity as theory says" {
   stock = stock_of([("2", 0.0)], ["0", "1"])
   var rng = random.new(1), total = 0.0
@@ -97,6 +121,19 @@ test "advantages at several markers multiply" {
   fly = Fly { maternal: Haplotype.of([1, 1, 0]), paternal: Haplotype.of([1, 0, 0]) }
   favored = List.filled_by(3, marker => Favored { marker, advantage: 1.0, dominance: 0.5 })
   expect fly.fitness(favored) == 3.0
+}
+
+test "every favored marker counts toward fitness, wherever it is" {
+  fly = Fly {
+    maternal: Haplotype.of(List.filled_by(200, at => Variant(at is 5 | 70 | 199))),
+    paternal: Haplotype.of(List.filled_by(200, at => Variant(at is 0 | 70 | 130))),
+  }
+
+  favored = [(199, 1.0), (64, 9.0), (70, 2.0), (130, 8.0)].map(((marker, advantage)) => {
+    Favored { marker, advantage, dominance: 0.5 }
+  })
+
+  expect fly.fitness(favored) == 1.5 * 3.0 * 5.0
 }
 
 test "fathers have crossovers only when asked" {
