@@ -50,6 +50,16 @@ test "the same seed gives the same report" with scenarios {
   with_tool(() => expect run_command(usual) == run_command("{usual} --seed 1"))
 }
 
+test "a design's results don't depend on which others were asked for" with scenarios {
+  command = "founders rates --favor gene=0.6 {quick} --csv"
+  with_tool(() => {
+    among_others = run_command("{command} --population 9,30,31 --generations 2,8,9").stdout
+    alone = run_command("{command} --population 30 --generations 8").stdout
+    expect alone.lines().size == 1 + 3 * 5
+    expect among_others.lines().filter(line => line.starts_with("30,8,")) == alone.lines()[1..]
+  })
+}
+
 test "each option reaches the simulation" with scenarios {
   changed = each(
     "{usual} --seed 2",
