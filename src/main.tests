@@ -46,6 +46,41 @@ test "the summary has a row for each design" with scenarios {
   })
 }
 
+type Percent = Int where 1 <= it <= 99
+
+// The percent of trials that flagged this marker, for each number of replicates in a design's rows.
+fn percents_flagged(csv: Str, design: Str, marker: Str) -> List<Int> {
+  csv.lines()
+    .filter(row => row.starts_with(design) and row.split(',').get(4) == marker)
+    .map(row => {
+      flagged = row.split(',').list()[10].to_float() else panic("it's a share")
+      (100.0 * flagged).round().to_int_clamped(0, 100)
+    })
+}
+
+test "the replicates in the summary are enough, going by the CSV, and no more than that" (
+  seed: Int,
+  power: Percent,
+) with scenarios {
+  var command = "founders rates --favor other=0.4 --favor gene=1 --population 12,30 --generations 8"
+  command += " {quick} --seed {seed} --power 0.{power.zero_pad(2)}"
+  with_tool(() => {
+    summary = run_command(command).stdout.replace("over 3", "4").lines().map(line => copy line)
+    csv = run_command("{command} --csv").stdout
+    expect summary[6].words().list() == ["Flies", "Generations", "other", "gene"]
+    for row in summary[7..9] {
+      cells = row.words().list()
+      for column, marker in ["other", "gene"] {
+        told = cells[2 + column].to_int() else panic("it's a number of lines")
+        percents = percents_flagged(csv, "{cells[0]},{cells[1]},", marker)
+        expect percents.size == 3
+        expect percents[told - 1..].all(percent => percent >= power)
+        expect told == 1 or percents[told - 2] < power
+      }
+    }
+  })
+}
+
 test "the same seed gives the same report" with scenarios {
   with_tool(() => expect run_command(usual) == run_command("{usual} --seed 1"))
 }
