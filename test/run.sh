@@ -28,5 +28,11 @@ expect_text out '    100           20     1'
 expect_exit 2 "$PROGRAM" missing crossovers.csv "$@"
 expect_text err 'no such file or folder'
 
+# Only some systems have this device, which is always full.
+if [ -w /dev/full ]; then
+  expect_exit 3 sh -c '"$@" > /dev/full' sh "$PROGRAM" founders.csv crossovers.csv "$@"
+  expect_text err 'the output is incomplete'
+fi
+
 expect_exit 0 "$PROGRAM" --help
 expect_text out usage
