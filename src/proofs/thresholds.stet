@@ -51,10 +51,4 @@ proof fn count_without(trials: [Judged], at: Int, is_counted: fn(Judged) -> Bool
   require 0 <= at < trials.size
   claim trials.count(is_counted)
     == (trials[..at] + trials[at + 1..]).count(is_counted) + Int(is_counted(trials[at]))
-
-  prove trials == trials[..at] + [trials[at]] + trials[at + 1..]
-
-  count_join(trials[..at] + [trials[at]], trials[at + 1..], is_counted)
-  count_join(trials[..at], [trials[at]], is_counted)
-  count_join(trials[..at], trials[at + 1..], is_counted)
 }
