@@ -52,6 +52,19 @@ test "the tallies match a plain count of the same trials" {
   }
 }
 
+test "each of many trials is used once" {
+  design = Design { ..small_design(), population: 4, generations: [1], replicates: 2, coverage: 12 }
+  many = Method { ..method, calibration_trials: 2999, judged_trials: 3001, false_alarms: 0.002 }
+  finding = run_study(design, many)[0]
+  expect finding.thresholds[1] == peaks(design, :calibration, 2999).sorted().reversed()[5]
+
+  ends = List
+    .filled_by(3001, number => run_trial(design, TrialId { purpose: :selection, number }))
+    .flat_map(trial => trial.stages[0].lines)
+  expect finding.selection.fates.map(fate => fate.ones_at_end)
+    == List.filled_by(4, marker => ends.sum(line => line.counts[marker].ones))
+}
+
 test "thresholds and alarms go by every marker, at any rate of false alarms" {
   // Of 199 neutral peaks and one more, 1% is the highest two.
   (false_alarms, rank) = each((Share(0.005), 1), (0.01, 2), (0.049, 9), (0.05, 10), (0.5, 100))
