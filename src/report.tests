@@ -86,6 +86,12 @@ test "a marker that's only flagged as often as chance allows isn't carried along
   expect report.text().ends_with("Neutral markers carried along, with 2 replicates: none\n")
 }
 
+test "a variant with no advantage isn't said to carry a marker along" {
+  var report = made_up_report()
+  report.favored[0].advantage = 0.0
+  expect report.text().ends_with("Neutral markers carried along, with 2 replicates: none\n")
+}
+
 test "a long list of carried markers is cut to the most often flagged" {
   var report = made_up_report()
   report.stock = stock_of(List.filled_by(13, at => ("2", F64(at))), ["1111111111111"])
