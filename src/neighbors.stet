@@ -6,6 +6,18 @@ import ./selection { Favored }
 pub type Role = favored | linked(neighbor: Size, centimorgans: F64) | unlinked
 
 pub fn role_of(marker: Size, markers: [Marker], favored: [Favored]) -> Role {
+  claim (result is :favored) == favored.any(variant => variant.marker == marker)
+
+  // Only a variant that could have carried this marker along is named as its neighbor,
+  claim if result is :linked(neighbor, _) {
+    favored.any(variant => variant.marker == neighbor and could_carry(variant, marker, markers))
+  }
+
+  // and none is overlooked.
+  claim if result is :unlinked {
+    every variant in favored { not could_carry(variant, marker, markers) }
+  }
+
   if favored.any(variant => variant.marker == marker) { return :favored }
   here = markers[marker]
   nearest = favored
@@ -13,6 +25,13 @@ pub fn role_of(marker: Size, markers: [Marker], favored: [Favored]) -> Role {
       .min_by(variant => distance(here, markers[variant.marker]))
     else return :unlinked
   :linked(nearest.marker, distance(here, markers[nearest.marker]).0)
+}
+
+spec fn could_carry(variant: Favored, marker: Size, markers: [Marker]) -> Bool {
+  variant.advantage > 0.0
+    and marker < markers.size
+    and variant.marker < markers.size
+    and markers[variant.marker].chromosome == markers[marker].chromosome
 }
 
 // In centimorgans, and then in base pairs to settle a tie.
