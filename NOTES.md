@@ -30,9 +30,10 @@
   flagged. Scores are rounded to two places.
 - The replicates needed go by the measured rate, and not by its interval. A number that reached the
   power doesn't count if a larger one fell short.
-- Linked means on a favored marker's chromosome, at any distance. A linked marker is carried along
-  if, with the most replicates, it's flagged in a larger share of trials than `--false-alarms`. The
-  report lists the ten most often flagged.
+- Linked means on the chromosome of a variant whose advantage is above 0, at any distance. The
+  nearest such variant is the marker's neighbor.
+- A linked marker is carried along if, with the most replicates, it's flagged in a larger share of
+  trials than `--false-alarms`. The report lists the ten most often flagged.
 - The count of neutral markers that lost a variant leaves out those at which all founders agree.
   Favoring such a marker is refused.
 - An advantage may be 0 but not negative, and a dominance is from 0 to 1.
