@@ -27,3 +27,29 @@ test "one resistant fly among thousands is found quickly" {
   fitnesses[1234] = 1e6
   expect numbers_per_draw(Candidates(fitnesses)) < 100
 }
+
+// A fitness as a power of ten, up to the largest that `--favor` accepts.
+type Magnitude = Int where 0 <= it <= 308
+
+test "a draw is quick, however far apart the fitnesses are" (
+  common: Magnitude,
+  rare: List<Magnitude>,
+) {
+  magnitudes = List.filled(2000, common) + rare
+  expect numbers_per_draw(Candidates(magnitudes.map(power => 10.0.powi(power)))) < 100
+}
+
+test "parents are drawn in proportion when a few are far fitter than the rest" {
+  // At the larger scale, the fitnesses add up to more than an F64 can hold.
+  scale = each(1.0, 1e305)
+  var fitnesses = List.filled(1003, scale)
+  for (at, fitness) in [(0, 500.0), (400, 1500.0), (1002, 1000.0)] { fitnesses[at] *= fitness }
+  candidates = Candidates(fitnesses)
+  var rng = random.new(1), draws = List.filled(1003, 0)
+  for _ in 0..10_000 { draws[candidates.draw(edit rng)] += 1 }
+  for (at, chance) in [(0, 0.125), (400, 0.375), (1002, 0.25)] {
+    expect fits_chance(draws[at], 10_000, chance)
+  }
+
+  expect fits_chance(draws[1..400].sum(), 10_000, 399.0 / 4000.0)
+}
