@@ -15,21 +15,35 @@ pub fn Favored.fitness(self, copies: Int) -> F64 {
   }
 }
 
+// Rejection is the fastest way to draw a parent when fitnesses are close, and then it takes little
+// more than one try. If a few flies are far fitter than the rest, it could take one for each fly.
+const most_rejections = 32
+
 // The flies of one sex, from which parents are drawn.
-pub type Candidates { fitnesses: List<F64>, best: F64 }
+pub type Candidates {
+  fitnesses: List<F64>,
+  best: F64,
+  // The running totals of the fitnesses, in units of `best` so that they can't overflow.
+  totals: List<F64>,
+}
 
 pub fn Candidates.new(take fitnesses: List<F64>) -> Candidates {
   require fitnesses.all(fitness => fitness > 0.0 and fitness.is_finite())
 
   best = fitnesses.max_by(fitness => fitness) else panic("a population has flies of both sexes")
-  Candidates { fitnesses, best }
+  var totals = fitnesses.map(fitness => fitness / best)
+  for at in 1..totals.size { totals[at] += totals[at - 1] }
+  Candidates { fitnesses, best, totals }
 }
 
-// Returns a candidate's index, with a chance in proportion to its fitness. Fitnesses are usually
-// close, so rejection takes little more than one try.
+// Returns a candidate's index, with a chance in proportion to its fitness. Rejection and a search
+// of the totals both give those chances, so changing from one to the other adds no bias.
 pub fn Candidates.draw(self, edit rng: Rng) -> Int {
-  loop {
+  for _ in 0..most_rejections {
     at = rng.below(@fitnesses.size)
     if @fitnesses[at] == @best or rng.float() * @best < @fitnesses[at] { return at }
   }
+
+  point = rng.float() * @totals[@totals.size - 1]
+  @totals.partition_point(total => total < point)
 }
