@@ -37,6 +37,12 @@ test "a distance is the sum of the rates at each megabase" (changes: List<(u8, u
   expect stock.genome.markers[1].centimorgans == F64(expected)
 }
 
+test "a rate so large that it would swallow the later distances is refused" {
+  rows = "a,2,0,0,1\nb,2,1000000,0,1\nc,2,51000000,0,1\n"
+  expect refusal(rows, "2,0,1e20\n2,1000000,2\n")
+    == "the rates for chromosome 2 are too large to add up"
+}
+
 test "a mistake in the founders is refused" {
   expect refusal("") == "there are no markers"
   expect refusal("a,2,1,0,1\na,2,2,0,1\n") == "line 3: marker a is listed twice"
