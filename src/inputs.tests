@@ -43,6 +43,22 @@ test "a rate so large that it would swallow the later distances is refused" {
     == "the rates for chromosome 2 are too large to add up"
 }
 
+type Exponent = Int where -308 <= it <= 308
+
+test "a distance is right, or else refused, whatever the rate before it" (
+  exponent: Exponent,
+  base_pairs: u32,
+) {
+  rows = "a,2,0,0,1\nb,2,1000000,0,1\nc,2,{1_000_000 + Int(base_pairs)},0,1\n"
+  stock = stock_from(rows, "2,0,1e{exponent}\n2,1000000,2\n") catch e {
+    expect exponent >= 9 and e.message == "the rates for chromosome 2 are too large to add up"
+    return
+  }
+
+  distance = stock.genome.markers[2].centimorgans - stock.genome.markers[1].centimorgans
+  expect (distance - 2e-6 * F64(base_pairs)).abs() < 1e-7
+}
+
 test "a mistake in the founders is refused" {
   expect refusal("") == "there are no markers"
   expect refusal("a,2,1,0,1\na,2,2,0,1\n") == "line 3: marker a is listed twice"
