@@ -40,6 +40,7 @@
 - Too few neutral trials for the false alarm rate are refused: 5% needs 19.
 - Rows may come in any order, and markers may share a position but not a name. Every chromosome that
   has a marker needs a rate that starts at or before its first one.
+- Rates that put over a billion centimorgans between a chromosome's markers are refused.
 - A design's results don't depend on which other sizes or generations were asked for, or on the
   number of cores. The seed is 1 unless it's given.
 - Counts on the command line go up to a billion, which keeps the arithmetic in range. Memory and

@@ -18,6 +18,10 @@ pub data Rates { by_chromosome: Map<Text, List<Stretch>> }
 const site_columns: List<Text> = ["marker", "chromosome", "position"]
 const rate_columns: List<Text> = ["chromosome", "start", "cm_per_mb"]
 
+// A gap is the difference between two markers' places on the map. Up to here, an F64 keeps that to
+// within 1e-7 cM, which is less than a base pair's worth. Far beyond it, whole gaps round to 0.
+const most_centimorgans = 1e9
+
 // Returns the rows in order of chromosome and position.
 pub fn parse_founders(text: Str) -> List<Site> {
   (header, rows) = read_table(text)
@@ -98,7 +102,7 @@ pub fn make_stock(sites: [Site], rates: Rates, has_male_crossovers: Bool) -> Sto
       centimorgans = 0.0
     }
 
-    if not centimorgans.is_finite() {
+    if centimorgans > most_centimorgans {
       fail InputError {
         message: "the rates for chromosome {site.chromosome} are too large to add up",
       }
