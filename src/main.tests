@@ -1,4 +1,5 @@
 // These tests run the real main on a simulated machine.
+import shlex
 import server/scenarios { run_command, start_command }
 import ./selection { Favored }
 
@@ -187,6 +188,19 @@ test "--csv prints a header, and a row for each marker and number of replicates"
     )
   })
 }
+
+// Checks that `--favor` finds the first marker when it has this name.
+fn check_favoring(name: Str) {
+  renamed = founders.replace("gene", "\"{name.replace("\"", "\"\"")}\"")
+  favor = shlex.join(["--favor={name}=0.6:1"])
+  scenarios.run(main, autostart: false, files: [("founders", renamed), ("rates", rates)], () => {
+    result = run_command("founders rates {favor} --population 2 --generations 1 {quick}")
+    expect result.stderr == ""
+    expect result.stdout.lines()[2] == "Favored: {name}, advantage 0.6, dominance 1"
+  })
+}
+
+test "a marker with = in its name can be favored" with scenarios { check_favoring("ID=adh") }
 
 test "a mistake in the options is refused" with scenarios {
   files = "founders rates --favor gene=0.1"
