@@ -1,4 +1,5 @@
 // These tests run the real main on a simulated machine.
+import arrays
 import shlex
 import server/scenarios { run_command, start_command }
 import ./selection { Favored }
@@ -201,6 +202,13 @@ fn check_favoring(name: Str) {
 }
 
 test "a marker with = in its name can be favored" with scenarios { check_favoring("ID=adh") }
+
+const punctuation = "=:,;!\"#$%&'()*+-./<>?@[\\]^_`\{|}~"
+
+test "a marker can be favored whatever punctuation is in its name" (marks: [u8; 3]) with scenarios {
+  [first, middle, last] = arrays.map(marks, mark => Char(punctuation[Int(mark) % punctuation.size]))
+  check_favoring("{first}a{middle}1{last}")
+}
 
 test "a mistake in the options is refused" with scenarios {
   files = "founders rates --favor gene=0.1"
