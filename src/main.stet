@@ -17,7 +17,7 @@ import ./trial { Amount, Design }
 data Options {
   founders: cli.File,            // CSV of marker,chromosome,position and a 0 or 1 for each founder
   crossovers: cli.File,          // CSV of chromosome,start,cm_per_mb
-  favor: List<(Text, Text)>,     // give variant 1 at a marker an advantage, as S or S:DOMINANCE
+  favor: List<Favor>,            // give variant 1 at a marker an advantage, as S or S:DOMINANCE
   population: Choices,           // flies in each line, or several sizes to compare
   generations: Choices,          // generations to breed, or several numbers to compare
   replicates: Amount = 10,       // try every number of lines up to this
@@ -41,6 +41,22 @@ Options is cli.Cli {
   generations as "--generations N,...",
   false_alarms as "--false-alarms SHARE",
   power as "--power SHARE"
+}
+
+// One use of `--favor`. It's cut at its last =, since a marker's name may have one too.
+type Favor { marker: Text, numbers: Text }
+
+Favor is Shown {
+  fn text(self) -> Text { "{@marker}={@numbers}" }
+}
+
+Favor is FromText {
+  misfit = "takes MARKER=S"
+
+  fn read(text: Str) -> Favor? {
+    (marker, numbers) = text.cut_last('=')
+    Favor { marker, numbers: try numbers }
+  }
 }
 
 // Numbers with commas between them, which are kept in rising order and without repeats.
@@ -112,7 +128,8 @@ fn run(options: Options) -> Report {
 
   method = choose_method(options)
   stock = load_stock(options)
-  favored = naming("--favor", () => parse_favored(options.favor, stock))
+  pairs = options.favor.map(favor => (favor.marker, favor.numbers))
+  favored = naming("--favor", () => parse_favored(pairs, stock))
   var findings = List<Finding>()
   for population in options.population.values {
     design = Design {

@@ -231,6 +231,7 @@ test "a mistake in the options is refused" with scenarios {
       == "drift: --neutral-trials has to be at least 19 for so few false alarms"
     expect refusal("{sized} --false-alarms 0.002")
       == "drift: --neutral-trials has to be at least 499 for so few false alarms"
+    expect refusal("{sized} --favor near") == "drift: --favor takes MARKER=S (see --help)"
     expect refusal("{sized} --favor x=1") == "drift: --favor: x: there's no such marker"
   })
 }
