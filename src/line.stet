@@ -39,6 +39,12 @@ pub fn breed_line(
     every earlier in 0..later { keeps_losses(result[earlier], result[later]) }
   }
 
+  // The line is founded and bred with the stock and the advantages that it was given.
+  claim before Population.found(founding, _, _) { identical(founding, stock) }
+  claim before Population.breed(_, bred, selected, _) {
+    identical(bred, stock) and identical(selected, favored)
+  }
+
   var line = Population.found(stock, size, edit rng), age = 0, censuses = List<Census>()
   for generation in generations {
     invariant every census in censuses { losses_hold(census, line) }
