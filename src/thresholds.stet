@@ -85,6 +85,12 @@ pub fn Thresholds.judge(self, trial: Trial, stage: Size, lines: Int) -> List<Boo
   // A trial that sets thresholds is never judged.
   proved require trial.id.purpose != :calibration
 
+  // Each marker is flagged for its own score.
+  claim result.size == trial.stages[stage].scores[lines - 1].size
+  claim every marker, score in trial.stages[stage].scores[lines - 1] {
+    result[marker] == (score > @at(stage, lines))
+  }
+
   // A trial raises an alarm just when its peak beats the threshold, which was picked from peaks.
   claim every peak: Score {
     if is_peak(peak, trial.stages[stage].scores[lines - 1]) {
