@@ -1,6 +1,18 @@
 # Notes
 
 ## Open questions about the spec
+- **Are the founders mixed before the experiment starts?** They aren't: a founding fly has two
+  founders' whole sets of chromosomes. With two founders, 1,000 flies, 10 generations, 10 lines and
+  an advantage of 0.5, a marker on another chromosome is flagged in 83.5% of trials, and isn't
+  listed as carried along. Drawing each chromosome from its own founder would remove that effect.
+- **Should "carried along" allow for chance in the measured rate?** It doesn't. With only two
+  markers, side by side, and an advantage of 0.001, the neutral one was listed for 14 seeds in 200.
+  A test against the marker's own controls would be stricter, and would list fewer with few trials.
+- **Should the replicates needed have a safety margin?** They go by the measured rate, so they vary
+  with the seed. For the example's 300 flies and 20 generations, 24 seeds in 30 gave 6, and the rest
+  gave 7. Going by the interval's low end would ask for more lines.
+- **Is a variant lost if its line never had it?** It counts as lost. For one founder in 200 and 50
+  flies, 61% of lines miss it when they're founded. That could be a column of its own.
 - **Should the X chromosome be modeled?** Males have one copy, so its counts wouldn't total twice
   the population. Every chromosome is treated as an autosome.
 - **Is the chance threshold for one marker or for the whole genome?** It's for all the given markers
@@ -23,7 +35,6 @@
 
 ## Other rules that a user would notice
 - A line with an odd number of flies has one more female than males.
-- A variant that's missed when a line is founded counts as lost, even though breeding didn't lose it.
 - Start, End, Fixed and Lost are about variant 1, and are true values and not estimates from reads.
   They're over all the lines that were bred, so they don't change with the replicates in a CSV row.
 - A marker is flagged for a change in either direction. A score that equals the threshold isn't
@@ -43,5 +54,5 @@
 - Rates that put over a billion centimorgans between a chromosome's markers are refused.
 - A design's results don't depend on which other sizes or generations were asked for, or on the
   number of cores. The seed is 1 unless it's given.
-- Counts on the command line go up to a billion, which keeps the arithmetic in range. Memory and
-  time run out well before that.
+- Only `--favor` adds up when it's repeated. For any other option, the last value counts.
+- Counts on the command line go up to a billion. Memory and time run out well before that.
