@@ -1,5 +1,4 @@
 // These tests run the real main on a simulated machine.
-import arrays
 import shlex
 import server/scenarios { run_command, start_command }
 import ./selection { Favored }
@@ -206,8 +205,8 @@ test "a marker with = in its name can be favored" with scenarios { check_favorin
 const punctuation = "=:,;!\"#$%&'()*+-./<>?@[\\]^_`\{|}~"
 
 test "a marker can be favored whatever punctuation is in its name" (marks: [u8; 3]) with scenarios {
-  [first, middle, last] = arrays.map(marks, mark => Char(punctuation[Int(mark) % punctuation.size]))
-  check_favoring("{first}a{middle}1{last}")
+  signs = marks.map(mark => Char(punctuation[Int(mark) % punctuation.size]))
+  check_favoring("{signs[0]}a{signs[1]}1{signs[2]}")
 }
 
 test "a mistake in the options is refused" with scenarios {
