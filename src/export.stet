@@ -7,6 +7,7 @@ const columns: List<Text> = [
   "population", "generations", "replicates", "threshold",
   "marker", "chromosome", "position", "role", "neighbor", "neighbor_cm",
   "flagged", "flagged_in_controls", "start", "end", "fixed", "lost", "lost_in_controls",
+  "coverage",
 ]
 
 // Writes a row for each design, number of replicates and marker.
@@ -19,6 +20,7 @@ pub fn write_csv(report: Report, add: fn([u8]) fails io.Error) {
   for finding in report.findings {
     (lines, haplotypes) = (report.lines_bred(finding), report.haplotypes_bred(finding))
     for at, threshold in finding.thresholds {
+      purchase: List<Text> = ["{finding.coverage}"]
       for index, marker in markers {
         fate = finding.selection.fates[index]
         role: List<Text> = match roles[index] {
@@ -47,7 +49,9 @@ pub fn write_csv(report: Report, add: fn([u8]) fails io.Error) {
           ratio(fate.lost, lines),
           ratio(finding.control.fates[index].lost, lines),
         ]
-        out.write_row(design + place + role + shares.map(share => share.to_fixed(4)))
+        out.write_row(
+          design + place + role + shares.map(share => share.to_fixed(4)) + copy purchase
+        )
       }
 
       add(out.take_text())

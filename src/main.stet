@@ -6,29 +6,30 @@ import ./advantages { parse_favored }
 import ./export { write_csv }
 import ./inputs { InputError, make_stock, parse_founders, parse_rates }
 import ./population { Stock }
-import ./reads { Coverage }
 import ./report { Report }
 import ./study { Finding, Method, run_study }
 import ./thresholds { Share, fewest_trials }
 import ./trial { Amount, Design }
 
+const usual_coverage = Choices { values: [80] }
+
 // Simulates a breeding experiment, and reports how many replicate lines it needs to tell a favored
 // variant from chance.
 data Options {
-  founders: cli.File,            // CSV of marker,chromosome,position and a 0 or 1 for each founder
-  crossovers: cli.File,          // CSV of chromosome,start,cm_per_mb
-  favor: List<Favor>,            // give variant 1 at a marker an advantage, as S or S:DOMINANCE
-  population: Choices,           // flies in each line, or several sizes to compare
-  generations: Choices,          // generations to breed, or several numbers to compare
-  replicates: Amount = 10,       // try every number of lines up to this
-  coverage: Coverage = 80,       // sequencing reads at each marker
-  trials: Amount = 200,          // trials to judge with the advantages, and again without
+  founders: cli.File,  // CSV of marker,chromosome,position and a 0 or 1 for each founder
+  crossovers: cli.File,  // CSV of chromosome,start,cm_per_mb
+  favor: List<Favor>,  // give variant 1 at a marker an advantage, as S or S:DOMINANCE
+  population: Choices,  // flies in each line, or several sizes to compare
+  generations: Choices,  // generations to breed, or several numbers to compare
+  replicates: Amount = 10,  // try every number of lines up to this
+  coverage: Choices = usual_coverage,  // reads at each marker, or several depths to compare
+  trials: Amount = 200,  // trials to judge with the advantages, and again without
   neutral_trials: Amount = 400,  // separate neutral trials that set the thresholds
-  false_alarms: Share = 0.05,    // the share of neutral experiments that may flag any marker
-  power: Share = 0.8,            // the share of experiments that should detect a favored variant
-  male_crossovers: Bool,         // let males recombine too, as fruit flies don't
-  seed: Int = 1,                 // the same seed gives the same report
-  csv: Bool,                     // print every marker's results as CSV, in place of the report
+  false_alarms: Share = 0.05,  // the share of neutral experiments that may flag any marker
+  power: Share = 0.8,  // the share of experiments that should detect a favored variant
+  male_crossovers: Bool,  // let males recombine too, as fruit flies don't
+  seed: Int = 1,  // the same seed gives the same report
+  csv: Bool,  // print every marker's results as CSV, in place of the report
 }
   where not favor.is_empty(), "--favor is needed",
     population.values.all(size => size >= 2), "--population has to be at least 2, for both sexes"
@@ -39,6 +40,7 @@ Options is cli.Cli {
   favor as "--favor MARKER=S",
   population as "--population N,...",
   generations as "--generations N,...",
+  coverage as "--coverage N,...",
   false_alarms as "--false-alarms SHARE",
   power as "--power SHARE"
 }
@@ -138,21 +140,28 @@ fn run(options: Options) -> Report {
       population,
       generations: copy options.generations.values,
       replicates: options.replicates,
-      coverage: options.coverage,
+      coverages: copy options.coverage.values,
       seed: options.seed,
     }
 
     findings.append(run_study(design, method))
   }
 
-  Report { stock, favored, coverage: options.coverage, seed: options.seed, method, findings }
+  Report {
+    stock,
+    favored,
+    coverages: options.coverage.values,
+    seed: options.seed,
+    method,
+    findings,
+  }
 }
 
 spec fn Options.asks_for(self, design: Design) -> Bool {
   @population.values.has(design.population)
     and design.generations == @generations.values
     and design.replicates == @replicates
-    and design.coverage == @coverage
+    and design.coverages == @coverage.values
     and design.seed == @seed
     and design.stock.has_male_crossovers == @male_crossovers
 }

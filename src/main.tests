@@ -89,10 +89,29 @@ test "the same seed gives the same report" with scenarios {
 test "a design's results don't depend on which others were asked for" with scenarios {
   command = "founders rates --favor gene=0.6 {quick} --csv"
   with_tool(() => {
-    among_others = run_command("{command} --population 9,30,31 --generations 2,8,9").stdout
+    others = "--population 9,30,31 --generations 2,8,9 --coverage 1,30,31"
+    among_others = run_command("{command} {others}").stdout
     alone = run_command("{command} --population 30 --generations 8").stdout
     expect alone.lines().size == 1 + 3 * 5
-    expect among_others.lines().filter(line => line.starts_with("30,8,")) == alone.lines()[1..]
+    expect among_others.lines()
+        .filter(line => line.starts_with("30,8,") and line.split(',').get(17) == "30")
+      == alone.lines()[1..]
+  })
+}
+
+test "designs are listed by size, then generations, then coverage" with scenarios {
+  with_tool(() => {
+    result = run_command("{usual} --population 9,4 --generations 2,1 --coverage 7,1")
+    expect result.stdout.lines().filter(line => line.starts_with("==")).join("\n") == """
+      == 4 flies, 1 generation, 1 read ==
+      == 4 flies, 1 generation, 7 reads ==
+      == 4 flies, 2 generations, 1 read ==
+      == 4 flies, 2 generations, 7 reads ==
+      == 9 flies, 1 generation, 1 read ==
+      == 9 flies, 1 generation, 7 reads ==
+      == 9 flies, 2 generations, 1 read ==
+      == 9 flies, 2 generations, 7 reads ==
+      """
   })
 }
 
@@ -120,16 +139,16 @@ fn tiny_design() -> Design {
     population: 6,
     generations: [3],
     replicates: 10,
-    coverage: 80,
+    coverages: [80],
     seed: 1,
   }
 }
 
 // The report on these designs, made without the command line.
 fn report_on(designs: [Design], method: Method) -> Text {
-  Design { stock, favored, coverage, seed, .. } = designs[0]
+  Design { stock, favored, coverages, seed, .. } = designs[0]
   findings = designs.flat_map(design => run_study(design, method))
-  Report { stock, favored, coverage, seed, method, findings }.text()
+  Report { stock, favored, coverages, seed, method, findings }.text()
 }
 
 test "an option that's left out has its default" with scenarios {
@@ -161,7 +180,14 @@ test "the study is run with exactly the options given, however high or low" with
       Method { calibration_trials: 450, judged_trials: 201, false_alarms: 0.1, power: 0.5 },
     ),
   )
-  var design = Design { ..tiny_design(), generations: [1, 3], replicates, coverage, seed }
+  var design = Design {
+    ..tiny_design(),
+    generations: [1, 3],
+    replicates,
+    coverages: [coverage],
+    seed,
+  }
+
   design.stock.has_male_crossovers = true
   design.favored = [
     Favored { marker: 3, advantage: 2.0, dominance: 0.25 },
@@ -184,7 +210,7 @@ test "--csv prints a header, and a row for each marker and number of replicates"
     lines = run_command("{usual} --csv").stdout.lines()
     expect lines.size == 1 + 3 * 5
     expect lines[15].ends_with(
-      ",same,3,2000000,unlinked,,,0.0000,0.0000,0.0000,0.0000,0.0000,1.0000,1.0000"
+      ",same,3,2000000,unlinked,,,0.0000,0.0000,0.0000,0.0000,0.0000,1.0000,1.0000,30"
     )
   })
 }
@@ -220,6 +246,8 @@ test "a mistake in the options is refused" with scenarios {
     for sizes in ["1,000", "0", "9,", "1000000001"] {
       expect refusal("{files} --population {sizes} --generations 2")
         == "drift: --population must be whole numbers from 1 to 1000000000, with commas between them (see --help)"
+      expect refusal("{sized} --coverage {sizes}")
+        == "drift: --coverage must be whole numbers from 1 to 1000000000, with commas between them (see --help)"
     }
 
     expect refusal("{sized} --replicates 0")
@@ -252,4 +280,37 @@ test "a reader that goes away ends the tool with 141" with scenarios {
     process.close_output()
     expect process.wait_for_exit(1m) == 141
   })
+}
+
+// The rest of the tests are the owner's worked cases, whose output is in golden/.
+const case_founders = """
+  marker,chromosome,position,l1,l2,l3,l4
+  adh,2,1000000,1,0,0,0
+  near,2,3000000,1,0,0,1
+  hsp,3,5000000,0,1,1,0
+  far,4,1000,0,1,0,1
+  """
+
+const case_rates = "chromosome,start,cm_per_mb\n2,0,3\n3,0,2\n4,0,0\n"
+const golden = embed "golden/"
+
+fn check_case(options: Str, output_file: Str, markers: Str = case_founders) {
+  (_, expected) = golden.first_where(file => file.0 == output_file) else panic("it's in golden/")
+  scenarios.run(
+    main,
+    autostart: false,
+    files: [("founders", markers), ("rates", case_rates)],
+    () => {
+      result = run_command("founders rates --trials 40 --neutral-trials 99 {options}")
+      expect (result.exit_code, result.stderr) == (0, "")
+      expect result.stdout == expected.utf8_lossy()
+    },
+  )
+}
+
+test "several coverages are compared, each with its own thresholds" with scenarios {
+  check_case(
+    "--favor adh=0.3 --population 60 --generations 10 --coverage 100,1,20,100 --replicates 2",
+    "three_depths.txt",
+  )
 }

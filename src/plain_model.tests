@@ -96,7 +96,7 @@ fn real_trial(design: Design, number: Int) -> List<[F64; 3]> {
   outcome = run_trial(design, TrialId { purpose: :selection, number }).stages[0]
   List.filled_by(4, marker => {
     ones = outcome.lines.map(line => line.counts[marker].ones)
-    [F64(outcome.scores[1][marker].units) / 100.0, F64(ones.sum()), F64(ones.count(n => n == 0))]
+    [F64(outcome.scores[0][1][marker].units) / 100.0, F64(ones.sum()), F64(ones.count(n => n == 0))]
   })
 }
 
@@ -111,7 +111,7 @@ test "scores, frequencies and losses average the same as a plain model's" {
     population: flies,
     generations: [generations],
     replicates: 2,
-    coverage,
+    coverages: [coverage],
     seed: 1,
   }
 

@@ -5,13 +5,14 @@ import ./population { Stock }
 import ./selection { Favored }
 import ./study { Finding, Flags, Method, Tally }
 import ./thresholds { Share, whole }
+import ./trial { Amount }
 
 const most_carried_shown = 10
 
 pub data Report {
   stock: Stock,
   favored: List<Favored>,
-  coverage: Int,
+  coverages: List<Amount>,
   seed: Int,
   method: Method,
   findings: List<Finding>,
@@ -21,14 +22,20 @@ pub fn Report.text(self) -> Text {
   roles = @roles()
   var sections: List<Text> = [@introduction(), @summary()]
   for finding in @findings {
-    generations = finding.generations.with_noun("generation", "generations")
-    sections.push("== {finding.population} flies, {generations} ==\n")
+    sections.push("== {design_text(finding, with_reads: @compares_coverages())} ==\n")
     sections.push(@detections(finding, roles))
     sections.push(@losses(finding, roles))
     sections.push(@carried_along(finding, roles))
   }
 
   sections.join("\n")
+}
+
+fn Report.compares_coverages(self) -> Bool { @coverages.size > 1 }
+
+fn design_text(finding: Finding, with_reads: Bool) -> Text {
+  text = "{finding.population} flies, {finding.generations.with_noun("generation", "generations")}"
+  if with_reads { "{text}, {finding.coverage.with_noun("read", "reads")}" } else { text }
 }
 
 // Each marker's role.
@@ -54,7 +61,7 @@ fn Report.introduction(self) -> Text {
   var text = "{markers.size.with_noun("marker", "markers")} on "
   text += "{chromosomes.with_noun("chromosome", "chromosomes")}, "
   text += "{@stock.founders.size.with_noun("founder", "founders")}, "
-  text += "{@coverage.with_noun("read", "reads")} per marker, seed {@seed}\n"
+  text += "{@coverages_text()} per marker, seed {@seed}\n"
   text += "Trials: {@method.calibration_trials} neutral to set thresholds, "
   text += "{@method.judged_trials} with the advantages, {@method.judged_trials} neutral controls\n"
   for variant in @favored {
@@ -65,14 +72,28 @@ fn Report.introduction(self) -> Text {
   text
 }
 
-fn Report.summary(self) -> Text {
-  var rows: List<List<Text>> = [["Flies", "Generations"] + @favored_names()]
-  for finding in @findings {
-    needs = @replicates_needed(finding).map(answer => {
-      if answer is some(lines) { "{lines}" } else { "over {finding.thresholds.size}" }
-    })
+// Such as "80 reads", or "1, 20 or 100 reads".
+fn Report.coverages_text(self) -> Text {
+  last = @coverages.size - 1
+  deepest = @coverages[last].with_noun("read", "reads")
+  if last == 0 { return deepest }
+  "{@coverages[..last].map(coverage => "{coverage}").join(", ")} or {deepest}"
+}
 
-    rows.push(["{finding.population}", "{finding.generations}"] + needs)
+fn Report.summary(self) -> Text {
+  var header: List<Text> = ["Flies", "Generations"]
+  if @compares_coverages() { header.push("Reads") }
+  header += @favored_names()
+
+  var rows: List<List<Text>> = [header]
+  for finding in @findings {
+    var row: List<Text> = ["{finding.population}", "{finding.generations}"]
+    if @compares_coverages() { row.push("{finding.coverage}") }
+    for answer in @replicates_needed(finding) {
+      row.push(if answer is some(lines) { "{lines}" } else { "over {finding.thresholds.size}" })
+    }
+
+    rows.push(row)
   }
 
   goal =

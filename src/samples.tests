@@ -43,7 +43,7 @@ pub fn small_design() -> Design {
     population: 30,
     generations: [3, 8],
     replicates: 4,
-    coverage: 30,
+    coverages: [30],
     seed: 1,
   }
 }
@@ -57,7 +57,7 @@ pub fn wide_design() -> Design {
     population: 12,
     generations: [4],
     replicates: 2,
-    coverage: 15,
+    coverages: [15],
     seed: 1,
   }
 }
@@ -81,11 +81,18 @@ pub fn made_up_report() -> Report {
   Report {
     stock: design.stock,
     favored: design.favored,
-    coverage: 30,
+    coverages: [30],
     seed: 7,
     method: Method { calibration_trials: 19, judged_trials: 10, false_alarms: 0.1, power: 0.875 },
     findings: [
-      Finding { population: 5, generations: 8, thresholds: [12.50, 14.25], selection, control },
+      Finding {
+        population: 5,
+        generations: 8,
+        coverage: 30,
+        thresholds: [12.50, 14.25],
+        selection,
+        control,
+      },
     ],
   }
 }
@@ -96,6 +103,7 @@ pub fn made_up_comparison() -> Report {
   small = Finding {
     population: 5,
     generations: 8,
+    coverage: 100,
     thresholds: [12.50, 14.25],
     selection: Tally {
       fates: fates([
@@ -122,6 +130,7 @@ pub fn made_up_comparison() -> Report {
   large = Finding {
     population: 10,
     generations: 20,
+    coverage: 100,
     thresholds: [9.75, 10.05],
     selection: Tally {
       fates: fates([
@@ -154,7 +163,7 @@ pub fn made_up_comparison() -> Report {
       Favored { marker: 3, advantage: 0.2, dominance: 1.0 },
       Favored { marker: 1, advantage: 0.4, dominance: 0.5 },
     ],
-    coverage: 100,
+    coverages: [100],
     seed: -3,
     method: Method { calibration_trials: 9, judged_trials: 10, false_alarms: 0.2, power: 0.6 },
     findings: [small, large],

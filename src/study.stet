@@ -27,20 +27,22 @@ pub data Fate {
 // How many trials flagged each marker, and how many flagged any.
 pub data Flags { by_marker: List<Int>, at_all: Int = 0 }
 
-// The totals of one purpose's trials at one stage. `flags[n]` is for the first n + 1 lines.
+// The totals of one purpose's trials at one stage and depth. `flags[n]` is for the first n + 1
+// lines.
 pub data Tally { fates: List<Fate>, flags: List<Flags> }
 
-// The results for one population size and number of generations. `thresholds[n]` is for n + 1
-// lines.
+// The results for one population size, number of generations and coverage. `thresholds[n]` is for
+// n + 1 lines.
 pub data Finding {
   population: Int,
   generations: Int,
+  coverage: Int,
   thresholds: List<Score>,
   selection: Tally,
   control: Tally,
 }
 
-// Returns a finding for each of the design's stages.
+// Returns a finding for each of the design's stages, and within a stage for each depth.
 pub fn run_study(design: Design, method: Method) -> List<Finding> {
   // Thresholds are set for this design, at the rate of false alarms that was asked for.
   claim before calibrate(calibrated, trials, false_alarms) {
@@ -57,21 +59,30 @@ pub fn run_study(design: Design, method: Method) -> List<Finding> {
   thresholds = calibrate(design, method.calibration_trials, method.false_alarms)
   selection = judge_trials(design, thresholds, :selection, method.judged_trials)
   control = judge_trials(design, thresholds, :control, method.judged_trials)
-  List.filled_by(design.generations.size, stage => Finding {
-    population: design.population,
-    generations: design.generations[stage],
-    thresholds: List.filled_by(design.replicates, at => thresholds.at(stage, at + 1)),
-    selection: selection[stage],
-    control: control[stage],
-  })
+  var findings = List<Finding>()
+  for stage, generations in design.generations {
+    for depth, coverage in design.coverages {
+      findings.push(Finding {
+        population: design.population,
+        generations,
+        coverage,
+        thresholds: List.filled_by(design.replicates, at => thresholds.at(stage, depth, at + 1)),
+        selection: selection[stage][depth],
+        control: control[stage][depth],
+      })
+    }
+  }
+
+  findings
 }
 
+// Returns a tally for each stage and depth.
 fn judge_trials(
   design: Design,
   thresholds: Thresholds,
   purpose: Purpose,
   trials: Amount,
-) -> List<Tally> {
+) -> List<List<Tally>> {
   proved require purpose != :calibration
 
   markers = design.stock.genome.markers.size
@@ -83,18 +94,22 @@ fn judge_trials(
   parallel.fold(
     trials,
     parallel_parts,
-    List.filled(design.generations.size, empty),
+    List.filled(design.generations.size, List.filled(design.coverages.size, empty)),
     (edit tallies, number) => {
       trial = run_trial(design, TrialId { purpose, number })
-      for stage, edit tally in tallies { tally.add_trial(trial, stage, thresholds) }
+      for stage, edit by_depth in tallies {
+        for depth, edit tally in by_depth { tally.add_trial(trial, stage, depth, thresholds) }
+      }
     },
     (edit tallies, take later) => {
-      for stage, edit tally in tallies { tally.merge(later[stage]) }
+      for stage, edit by_depth in tallies {
+        for depth, edit tally in by_depth { tally.merge(later[stage][depth]) }
+      }
     },
   )
 }
 
-fn Tally.add_trial(edit self, trial: Trial, stage: Size, thresholds: Thresholds) {
+fn Tally.add_trial(edit self, trial: Trial, stage: Size, depth: Size, thresholds: Thresholds) {
   proved require trial.id.purpose != :calibration
 
   for line, census in trial.stages[stage].lines {
@@ -109,7 +124,7 @@ fn Tally.add_trial(edit self, trial: Trial, stage: Size, thresholds: Thresholds)
   }
 
   for at, edit flags in @flags {
-    flagged = thresholds.judge(trial, stage, at + 1)
+    flagged = thresholds.judge(trial, stage, depth, at + 1)
     for marker, is_flagged in flagged { flags.by_marker[marker] += Int(is_flagged) }
     flags.at_all += Int(flagged.has(true))
   }

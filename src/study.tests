@@ -32,9 +32,9 @@ test "the tallies match a plain count of the same trials" {
     for at in 0..4 {
       // At 5%, 19 neutral trials make their very highest score the threshold.
       threshold =
-        neutral.flat_map(trial => trial.stages[stage].scores[at]).max() else panic("empty")
+        neutral.flat_map(trial => trial.stages[stage].scores[0][at]).max() else panic("empty")
       expect finding.thresholds[at] == threshold
-      scores = trials.map(trial => trial.stages[stage].scores[at])
+      scores = trials.map(trial => trial.stages[stage].scores[0][at])
       expect tally.flags[at] == Flags {
         by_marker: List.filled_by(4, marker => scores.count(row => row[marker] > threshold)),
         at_all: scores.count(row => row.any(score => score > threshold)),
@@ -53,7 +53,14 @@ test "the tallies match a plain count of the same trials" {
 }
 
 test "each of many trials is used once" {
-  design = Design { ..small_design(), population: 4, generations: [1], replicates: 2, coverage: 12 }
+  design = Design {
+    ..small_design(),
+    population: 4,
+    generations: [1],
+    replicates: 2,
+    coverages: [12],
+  }
+
   many = Method { ..method, calibration_trials: 2999, judged_trials: 3001, false_alarms: 0.002 }
   finding = run_study(design, many)[0]
   expect finding.thresholds[1] == peaks(design, :calibration, 2999).sorted().reversed()[5]
@@ -81,7 +88,7 @@ test "thresholds and alarms go by every marker, at any rate of false alarms" {
 // Each trial's highest score, with two lines.
 fn peaks(design: Design, purpose: Purpose, trials: Amount) -> List<Score> {
   List.filled_by(trials, number => {
-    run_trial(design, TrialId { purpose, number }).stages[0].scores[1].max() else panic("empty")
+    run_trial(design, TrialId { purpose, number }).stages[0].scores[0][1].max() else panic("empty")
   })
 }
 

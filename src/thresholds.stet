@@ -39,8 +39,8 @@ spec fn is_high_enough(threshold: Score, peaks: [Score], false_alarms: Share) ->
   (peaks.count(peak => peak > threshold) + 1) * whole <= false_alarms.units * (peaks.size + 1)
 }
 
-// A threshold for each stage and number of lines. Only `calibrate` can make one.
-pub type Thresholds { by_stage: List<List<Score>> }
+// A threshold for each stage, depth and number of lines. Only `calibrate` can make one.
+pub type Thresholds { by_stage: List<List<List<Score>>> }
 
 pub fn calibrate(design: Design, trials: Amount, false_alarms: Share) -> Thresholds {
   require trials >= fewest_trials(false_alarms)
@@ -52,25 +52,31 @@ pub fn calibrate(design: Design, trials: Amount, false_alarms: Share) -> Thresho
 
   Thresholds {
     by_stage: List.filled_by(design.generations.size, stage => {
-      List.filled_by(design.replicates, at => {
-        pick_threshold(peaks.map(trial => trial[stage][at]), false_alarms)
+      List.filled_by(design.coverages.size, depth => {
+        List.filled_by(design.replicates, at => {
+          pick_threshold(peaks.map(trial => trial[stage][depth][at]), false_alarms)
+        })
       })
     }),
   }
 }
 
-// The highest score of any marker, for each stage and number of lines.
-fn peaks_of(trial: Trial) -> List<List<Score>> {
+// The highest score of any marker, for each stage, depth and number of lines.
+fn peaks_of(trial: Trial) -> List<List<List<Score>>> {
   // Thresholds come from calibration trials alone.
   proved require trial.id.purpose == :calibration
   claim result.size == trial.stages.size
   claim every stage, outcome in trial.stages {
-    result[stage].size == outcome.scores.size
-      and every at, scores in outcome.scores { is_peak(result[stage][at], scores) }
+    result[stage].size == outcome.scores.size and every depth, by_lines in outcome.scores {
+      result[stage][depth].size == by_lines.size
+        and every at, scores in by_lines { is_peak(result[stage][depth][at], scores) }
+    }
   }
 
   trial.stages.map(outcome => {
-    outcome.scores.map(scores => scores.max() else panic("a genome has a marker"))
+    outcome.scores.map(by_lines => {
+      by_lines.map(scores => scores.max() else panic("a genome has a marker"))
+    })
   })
 }
 
@@ -78,26 +84,28 @@ spec fn is_peak(peak: Score, scores: [Score]) -> Bool {
   scores.has(peak) and every score in scores { score <= peak }
 }
 
-pub fn Thresholds.at(self, stage: Size, lines: Int) -> Score { @by_stage[stage][lines - 1] }
+pub fn Thresholds.at(self, stage: Size, depth: Size, lines: Int) -> Score {
+  @by_stage[stage][depth][lines - 1]
+}
 
-// Returns which markers this trial flags, if it ends at this stage with this many lines.
-pub fn Thresholds.judge(self, trial: Trial, stage: Size, lines: Int) -> List<Bool> {
+// Returns which markers this trial flags, at this stage and depth and with this many lines.
+pub fn Thresholds.judge(self, trial: Trial, stage: Size, depth: Size, lines: Int) -> List<Bool> {
   // A trial that sets thresholds is never judged.
   proved require trial.id.purpose != :calibration
 
   // Each marker is flagged for its own score.
-  claim result.size == trial.stages[stage].scores[lines - 1].size
-  claim every marker, score in trial.stages[stage].scores[lines - 1] {
-    result[marker] == (score > @at(stage, lines))
+  claim result.size == trial.stages[stage].scores[depth][lines - 1].size
+  claim every marker, score in trial.stages[stage].scores[depth][lines - 1] {
+    result[marker] == (score > @at(stage, depth, lines))
   }
 
   // A trial raises an alarm just when its peak beats the threshold, which was picked from peaks.
   claim every peak: Score {
-    if is_peak(peak, trial.stages[stage].scores[lines - 1]) {
-      result.has(true) == (peak > @at(stage, lines))
+    if is_peak(peak, trial.stages[stage].scores[depth][lines - 1]) {
+      result.has(true) == (peak > @at(stage, depth, lines))
     }
   }
 
-  threshold = @at(stage, lines)
-  trial.stages[stage].scores[lines - 1].map(score => score > threshold)
+  threshold = @at(stage, depth, lines)
+  trial.stages[stage].scores[depth][lines - 1].map(score => score > threshold)
 }

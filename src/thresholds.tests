@@ -37,5 +37,5 @@ test "a score that only equals the threshold isn't flagged" {
   var design = small_design()
   design.stock.founders.truncate(1)
   trial = run_trial(design, TrialId { purpose: :selection, number: 0 })
-  expect calibrate(design, 19, 0.05).judge(trial, 1, 4) == [false, false, false, false]
+  expect calibrate(design, 19, 0.05).judge(trial, 1, 0, 4) == [false, false, false, false]
 }

@@ -2,7 +2,7 @@
 import random
 import ./line { Census, breed_line, keeps_losses }
 import ./population { PopulationSize, Stock }
-import ./reads { Coverage, Evidence, Score, sequence }
+import ./reads { Evidence, Score, sequence }
 import ./selection { Favored }
 
 pub type Amount = Int where 1 <= it <= 1_000_000_000
@@ -15,7 +15,8 @@ pub data Design {
   generations: List<Amount>,
   // The most lines to try. Each trial is also scored with every smaller number.
   replicates: Amount,
-  coverage: Coverage,
+  // The numbers of reads with which the same lines might be sequenced. A depth is an index here.
+  coverages: List<Amount>,
   seed: Int,
 }
 
@@ -37,8 +38,8 @@ pub proof fn trials_are_separate(a: TrialId, b: TrialId) {
 pub data Outcome {
   // Each line's true counts.
   lines: List<Census> = [],
-  // `scores[n]` has each marker's score from the first n + 1 lines.
-  scores: List<List<Score>> = [],
+  // `scores[depth][n]` has each marker's score from the first n + 1 lines.
+  scores: List<List<List<Score>>>,
 }
 
 pub type Trial {
@@ -91,7 +92,10 @@ pub fn run_trial(design: Design, id: TrialId) -> Trial {
     identical(stock, design.stock) and size == design.population
   }
 
-  claim before sequence(_, coverage, _) { coverage == design.coverage }
+  claim before sequence(_, coverage, _) { design.coverages.has(coverage) }
+
+  // Comparing generations or coverages breeds no extra lines.
+  claim breed_line.calls.size == design.replicates
 
   // The first random stream that's opened is this trial's own, and it seeds all of the lines.
   claim before random.stream(seed, index) {
@@ -100,21 +104,25 @@ pub fn run_trial(design: Design, id: TrialId) -> Trial {
 
   favored = if id.purpose == :selection { design.favored[..] } else { design.favored[..0] }
   generations: List<Int> = [0] + design.generations.map(generation => Int(generation))
-  var trial = Trial { id, founded: [], stages: design.generations.map(_ => Outcome {}) }
-  var evidence = design.generations.map(_ => design.stock.genome.markers.map(_ => Evidence {}))
+  empty = Outcome { scores: design.coverages.map(_ => List<List<Score>>()) }
+  var trial = Trial { id, founded: [], stages: design.generations.map(_ => empty) }
+  var evidence = design.generations.map(_ => {
+    design.coverages.map(_ => design.stock.genome.markers.map(_ => Evidence {}))
+  })
+
   var line_seeds = random.stream(design.seed, id.stream())
   for _ in 0..design.replicates {
     invariant trial.has_sound_counts(design.population)
 
-    // Breeding and each generation's reads have their own streams, so that a stage's outcome
-    // doesn't depend on which other stages were asked for.
+    // Breeding and each generation's reads have their own streams, which start again for each
+    // coverage, so that an outcome doesn't depend on which other stages or depths were asked for.
     seed = line_seeds.next()
     var breeding = random.stream(seed, -1)
     censuses = breed_line(design.stock, favored, design.population, generations, edit breeding)
-    reads = List.filled_by(generations.size, at => {
+    reads = design.coverages.map(coverage => List.filled_by(generations.size, at => {
       var sequencing = random.stream(seed, generations[at])
-      sequence(censuses[at], design.coverage, edit sequencing)
-    })
+      sequence(censuses[at], coverage, edit sequencing)
+    }))
 
     trial.founded.push(censuses[0])
     spec before = trial.stages
@@ -124,12 +132,19 @@ pub fn run_trial(design: Design, id: TrialId) -> Trial {
           == if at < stage { before[at].lines + [censuses[at + 1]] } else { before[at].lines }
       }
 
-      for marker, edit so_far in evidence[stage] {
-        so_far.add(reads[0][marker], reads[stage + 1][marker], design.coverage)
+      for depth, edit scores in outcome.scores {
+        for marker, edit so_far in evidence[stage][depth] {
+          so_far.add(
+            reads[depth][0][marker],
+            reads[depth][stage + 1][marker],
+            design.coverages[depth],
+          )
+        }
+
+        scores.push(evidence[stage][depth].map(so_far => so_far.score()))
       }
 
       outcome.lines.push(censuses[stage + 1])
-      outcome.scores.push(evidence[stage].map(so_far => so_far.score()))
     }
   }
 

@@ -30,24 +30,34 @@ test "no line is shared between trials, seeds or replicates" {
 test "asking for fewer stages or replicates doesn't change the rest" {
   full = first_trial(small_design(), :selection)
   part = first_trial(Design { ..small_design(), generations: [8], replicates: 2 }, :selection)
-  expect part.stages[0].scores == full.stages[1].scores[..2]
+  expect part.stages[0].scores[0] == full.stages[1].scores[0][..2]
+}
+
+test "each depth has the lines and the scores that it has alone" {
+  (depth, coverage) = each((0, Amount(1)), (1, 7), (2, 30))
+  all = first_trial(Design { ..small_design(), coverages: [1, 7, 30] }, :selection)
+  alone = first_trial(Design { ..small_design(), coverages: [coverage] }, :selection)
+  expect all.founded == alone.founded
+  for stage, outcome in all.stages {
+    expect alone.stages[stage] == Outcome { lines: outcome.lines, scores: [outcome.scores[depth]] }
+  }
 }
 
 test "with deep reads, a score compares generation 0 with its own stage in the lines so far" {
-  trial = first_trial(Design { ..small_design(), replicates: 2, coverage: 60_000 }, :selection)
+  trial = first_trial(Design { ..small_design(), replicates: 2, coverages: [60_000] }, :selection)
   for outcome in trial.stages {
     var exact = Evidence {}
     for at, end in outcome.lines {
       exact.add(1000 * trial.founded[at].counts[0].ones, 1000 * end.counts[0].ones, 60_000)
-      expect (F64(outcome.scores[at][0].units) / F64(exact.score().units) - 1.0).abs() < 0.15
-      expect outcome.scores[at][3] == 0
+      expect (F64(outcome.scores[0][at][0].units) / F64(exact.score().units) - 1.0).abs() < 0.15
+      expect outcome.scores[0][at][3] == 0
     }
   }
 }
 
 // With one line and one read, the score is 1 if the reads at the start and the end differ, or
 // else 0.
-fn reads_differ(trial: Trial, stage: Size) -> Bool { trial.stages[stage].scores[0][0] > 0 }
+fn reads_differ(trial: Trial, stage: Size) -> Bool { trial.stages[stage].scores[0][0][0] > 0 }
 
 // Neutral trials of one line of two flies, with one read of one marker at generations 0, 1 and 2.
 fn one_read_trials() -> List<Trial> {
@@ -57,7 +67,7 @@ fn one_read_trials() -> List<Trial> {
     population: 2,
     generations: [1, 2],
     replicates: 1,
-    coverage: 1,
+    coverages: [1],
     seed: 1,
   }
 
