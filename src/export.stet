@@ -7,7 +7,7 @@ const columns: List<Text> = [
   "population", "generations", "replicates", "threshold",
   "marker", "chromosome", "position", "role", "neighbor", "neighbor_cm",
   "flagged", "flagged_in_controls", "start", "end", "fixed", "lost", "lost_in_controls",
-  "coverage",
+  "coverage", "cost",
 ]
 
 // Writes a row for each design, number of replicates and marker.
@@ -20,7 +20,8 @@ pub fn write_csv(report: Report, add: fn([u8]) fails io.Error) {
   for finding in report.findings {
     (lines, haplotypes) = (report.lines_bred(finding), report.haplotypes_bred(finding))
     for at, threshold in finding.thresholds {
-      purchase: List<Text> = ["{finding.coverage}"]
+      cost = if report.goal is some(goal) { "{goal.cost(finding, at + 1)}" } else { "" }
+      purchase: List<Text> = ["{finding.coverage}", cost]
       for index, marker in markers {
         fate = finding.selection.fates[index]
         role: List<Text> = match roles[index] {

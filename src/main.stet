@@ -3,10 +3,13 @@ import cli
 import io
 import system
 import ./advantages { parse_favored }
+import ./costs { Experiment, Price, Prices }
 import ./export { write_csv }
 import ./inputs { InputError, make_stock, parse_founders, parse_rates }
+import ./plan { Goal, targets_among }
 import ./population { Stock }
 import ./report { Report }
+import ./selection { Favored }
 import ./study { Finding, Method, run_study }
 import ./thresholds { Share, fewest_trials }
 import ./trial { Amount, Design }
@@ -27,6 +30,9 @@ data Options {
   neutral_trials: Amount = 400,  // separate neutral trials that set the thresholds
   false_alarms: Share = 0.05,  // the share of neutral experiments that may flag any marker
   power: Share = 0.8,  // the share of experiments that should detect a favored variant
+  fly_cost: Price?,  // the price of one fly for one generation
+  pool_cost: Price?,  // the price of preparing one pool
+  read_cost: Price?,  // the price of one read per marker in one pool
   male_crossovers: Bool,  // let males recombine too, as fruit flies don't
   seed: Int = 1,  // the same seed gives the same report
   csv: Bool,  // print every marker's results as CSV, in place of the report
@@ -42,7 +48,10 @@ Options is cli.Cli {
   generations as "--generations N,...",
   coverage as "--coverage N,...",
   false_alarms as "--false-alarms SHARE",
-  power as "--power SHARE"
+  power as "--power SHARE",
+  fly_cost as "--fly-cost PRICE",
+  pool_cost as "--pool-cost PRICE",
+  read_cost as "--read-cost PRICE"
 }
 
 // One use of `--favor`. It's cut at its last =, since a marker's name may have one too.
@@ -63,6 +72,8 @@ Favor is FromText {
 
 // Numbers with commas between them, which are kept in rising order and without repeats.
 type Choices { values: List<Amount> }
+
+fn Choices.largest(self) -> Amount { @values[@values.size - 1] }
 
 Choices is Shown {
   fn text(self) -> Text { @values.map(value => "{value}").join(",") }
@@ -121,6 +132,35 @@ fn choose_method(options: Options) -> Method {
   }
 }
 
+// Returns none if no price was given.
+fn Options.prices(self) -> Prices? {
+  if @fly_cost is none and @pool_cost is none and @read_cost is none { return none }
+  Prices { fly: @fly_cost else 0, pool: @pool_cost else 0, read: @read_cost else 0 }
+}
+
+// Returns none if no plan was asked for.
+fn choose_goal(options: Options, favored: [Favored]) -> Goal? {
+  prices = try options.prices()
+  targets = targets_among(favored)
+  if targets.is_empty() {
+    fail InputError { message: "a plan needs a --favor whose advantage is above 0" }
+  }
+
+  // No price is negative, so more of anything never costs less.
+  dearest = Experiment {
+    population: options.population.largest(),
+    generations: options.generations.largest(),
+    coverage: options.coverage.largest(),
+    replicates: options.replicates,
+  }
+
+  if prices.cost_of(dearest) is none {
+    fail InputError { message: "{dearest.description()} would cost over a trillion" }
+  }
+
+  Goal { targets, prices }
+}
+
 fn run(options: Options) -> Report {
   // Every study is run as the options say,
   claim before run_study(design, method) { options.asks_for(design) and options.judges_by(method) }
@@ -132,6 +172,7 @@ fn run(options: Options) -> Report {
   stock = load_stock(options)
   pairs = options.favor.map(favor => (favor.marker, favor.numbers))
   favored = naming("--favor", () => parse_favored(pairs, stock))
+  goal = choose_goal(options, favored)
   var findings = List<Finding>()
   for population in options.population.values {
     design = Design {
@@ -154,6 +195,7 @@ fn run(options: Options) -> Report {
     seed: options.seed,
     method,
     findings,
+    goal,
   }
 }
 

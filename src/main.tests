@@ -1,7 +1,6 @@
 // These tests run the real main on a simulated machine.
 import shlex
 import server/scenarios { run_command, start_command }
-import ./selection { Favored }
 
 const founders = """
   marker,chromosome,position,A,B,C,D
@@ -210,7 +209,7 @@ test "--csv prints a header, and a row for each marker and number of replicates"
     lines = run_command("{usual} --csv").stdout.lines()
     expect lines.size == 1 + 3 * 5
     expect lines[15].ends_with(
-      ",same,3,2000000,unlinked,,,0.0000,0.0000,0.0000,0.0000,0.0000,1.0000,1.0000,30"
+      ",same,3,2000000,unlinked,,,0.0000,0.0000,0.0000,0.0000,0.0000,1.0000,1.0000,30,"
     )
   })
 }
@@ -260,6 +259,33 @@ test "a mistake in the options is refused" with scenarios {
       == "drift: --neutral-trials has to be at least 499 for so few false alarms"
     expect refusal("{sized} --favor near") == "drift: --favor takes MARKER=S (see --help)"
     expect refusal("{sized} --favor x=1") == "drift: --favor: x: there's no such marker"
+  })
+}
+
+test "a bad price is refused" with scenarios {
+  option = each("--fly-cost", "--pool-cost", "--read-cost")
+  with_tool(() => {
+    for price in ["-1", "1000000.000001"] {
+      expect refusal("{usual} {option} {price}")
+        == "drift: {option}: has to be from 0 to a million (see --help)"
+    }
+
+    for price in ["0.0000001", "1,000", "free", "nan"] {
+      expect refusal("{usual} {option} {price}")
+        == "drift: {option} has to be a number with at most 6 decimal places (see --help)"
+    }
+  })
+}
+
+// Breeding these would never finish, so a refusal shows that it wasn't begun.
+const endless = "founders rates --population 1000,2000 --generations 999999999,1000000000"
+
+test "a plan that can't be made is refused before any breeding" with scenarios {
+  with_tool(() => {
+    expect refusal("{endless} --favor gene=0 --pool-cost 0")
+      == "drift: a plan needs a --favor whose advantage is above 0"
+    expect refusal("{endless} --favor gene=1 --coverage 9,5 --fly-cost 0.05 --read-cost 0.000001")
+      == "drift: 10 replicates of 2000 flies, 1,000,000,000 generations, 9 reads would cost over a trillion"
   })
 }
 

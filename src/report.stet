@@ -1,6 +1,7 @@
 // The report for people to read.
 import unicode { Align }
 import ./neighbors { Role, role_of }
+import ./plan { Goal }
 import ./population { Stock }
 import ./selection { Favored }
 import ./study { Finding, Flags, Method, Tally }
@@ -16,6 +17,8 @@ pub data Report {
   seed: Int,
   method: Method,
   findings: List<Finding>,
+  // This is none if no prices were given.
+  goal: Goal? = none,
 }
 
 pub fn Report.text(self) -> Text {
@@ -77,13 +80,14 @@ fn Report.coverages_text(self) -> Text {
   last = @coverages.size - 1
   deepest = @coverages[last].with_noun("read", "reads")
   if last == 0 { return deepest }
-  "{@coverages[..last].map(coverage => "{coverage}").join(", ")} or {deepest}"
+  "{@coverages[..last].map(coverage => coverage.with_commas()).join(", ")} or {deepest}"
 }
 
 fn Report.summary(self) -> Text {
   var header: List<Text> = ["Flies", "Generations"]
   if @compares_coverages() { header.push("Reads") }
   header += @favored_names()
+  if @goal is not none { header += ["Replicates", "Cost"] }
 
   var rows: List<List<Text>> = [header]
   for finding in @findings {
@@ -93,12 +97,18 @@ fn Report.summary(self) -> Text {
       row.push(if answer is some(lines) { "{lines}" } else { "over {finding.thresholds.size}" })
     }
 
+    if @goal is some(goal) { row += @price_cells(finding, goal) }
     rows.push(row)
   }
 
-  goal =
+  rates =
     "in {share_text(@method.power)} of trials, with {share_text(@method.false_alarms)} false alarms"
-  "Replicates needed to detect each variant {goal}\n{table_of(rows)}"
+  "Replicates needed to detect each variant {rates}\n{table_of(rows)}"
+}
+
+fn Report.price_cells(self, finding: Finding, goal: Goal) -> List<Text> {
+  replicates = goal.replicates_needed(finding, @method) else return ["-", "-"]
+  ["{replicates}", "{goal.cost(finding, replicates)}"]
 }
 
 // The replicates needed for each favored variant, in the order of `favored`.

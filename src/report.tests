@@ -1,3 +1,4 @@
+import ./costs { Prices }
 import ./samples { made_up_comparison, made_up_report, stock_of }
 import ./study { Fate }
 
@@ -78,6 +79,23 @@ test "each favored variant and each design has its own results, worked out by ha
           m0        m1  1.50  49.0%  70.0%    30.0%
 
     """
+}
+
+test "with prices, the summary ends with the most replicates that a target needs, and their cost" {
+  goal = Goal { targets: [3, 1], prices: Prices { fly: 0.5, pool: 3, read: 0 } }
+  expect Report { ..made_up_comparison(), goal }.summary() == """
+    Replicates needed to detect each variant in 60% of trials, with 20% false alarms
+      Flies  Generations      m3  m1  Replicates    Cost
+          5            8  over 2   2           -       -
+         10           20       1   2           2  212.00
+
+    """
+}
+
+test "every coverage in the first line has its thousands grouped, as a single one does" {
+  expect Report { ..made_up_report(), coverages: [1000] }.coverages_text() == "1,000 reads"
+  expect Report { ..made_up_report(), coverages: [5, 1000, 2000] }.coverages_text()
+    == "5, 1,000 or 2,000 reads"
 }
 
 test "a marker that's only flagged as often as chance allows isn't carried along" {

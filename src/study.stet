@@ -1,5 +1,6 @@
 // Runs all of a design's trials, and adds up what they found.
 import parallel
+import ./costs { Experiment }
 import ./reads { Score }
 import ./thresholds { Share, Thresholds, calibrate, whole }
 import ./trial { Amount, Design, Purpose, Trial, TrialId, run_trial }
@@ -34,12 +35,16 @@ pub data Tally { fates: List<Fate>, flags: List<Flags> }
 // The results for one population size, number of generations and coverage. `thresholds[n]` is for
 // n + 1 lines.
 pub data Finding {
-  population: Int,
-  generations: Int,
-  coverage: Int,
+  population: Amount,
+  generations: Amount,
+  coverage: Amount,
   thresholds: List<Score>,
   selection: Tally,
   control: Tally,
+}
+
+pub fn Finding.experiment(self, replicates: Amount) -> Experiment {
+  Experiment { population: @population, generations: @generations, coverage: @coverage, replicates }
 }
 
 // Returns a finding for each of the design's stages, and within a stage for each depth.
