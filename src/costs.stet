@@ -1,7 +1,7 @@
 // What an experiment costs.
 import ./trial { Amount }
 
-type Money = Decimal(2)
+pub type Money = Decimal(2)
 
 pub type Price = Decimal(6) where 0 <= it <= 1_000_000, "has to be from 0 to a million"
 pub type Cost = Money where 0 <= it <= 1_000_000_000_000, "has to be from 0 to a trillion"

@@ -2,12 +2,13 @@
 import csv
 import io
 import ./report { Report, ratio }
+import ./trial { Amount }
 
 const columns: List<Text> = [
   "population", "generations", "replicates", "threshold",
   "marker", "chromosome", "position", "role", "neighbor", "neighbor_cm",
   "flagged", "flagged_in_controls", "start", "end", "fixed", "lost", "lost_in_controls",
-  "coverage", "cost",
+  "coverage", "cost", "plan",
 ]
 
 // Writes a row for each design, number of replicates and marker.
@@ -17,11 +18,10 @@ pub fn write_csv(report: Report, add: fn([u8]) fails io.Error) {
   trials = report.method.judged_trials
   var out = csv.Writer.for_programs(',', line_ending: :lf)
   out.write_row(columns)
-  for finding in report.findings {
+  for number, finding in report.findings {
     (lines, haplotypes) = (report.lines_bred(finding), report.haplotypes_bred(finding))
     for at, threshold in finding.thresholds {
-      cost = if report.goal is some(goal) { "{goal.cost(finding, at + 1)}" } else { "" }
-      purchase: List<Text> = ["{finding.coverage}", cost]
+      purchase = purchase_cells(report, number, at + 1)
       for index, marker in markers {
         fate = finding.selection.fates[index]
         role: List<Text> = match roles[index] {
@@ -58,4 +58,17 @@ pub fn write_csv(report: Report, add: fn([u8]) fails io.Error) {
       add(out.take_text())
     }
   }
+}
+
+// The coverage, cost and plan of the rows for this finding and number of replicates.
+fn purchase_cells(report: Report, number: Size, replicates: Amount) -> List<Text> {
+  finding = report.findings[number]
+  advice = report.advice else return ["{finding.coverage}", "", ""]
+  chosen = advice.choice.offer
+  is_chosen = number == chosen.finding and replicates == chosen.experiment.replicates
+  [
+    "{finding.coverage}",
+    "{advice.goal.cost(finding, replicates)}",
+    if is_chosen { advice.choice.verdict.name } else { "" },
+  ]
 }

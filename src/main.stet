@@ -3,12 +3,12 @@ import cli
 import io
 import system
 import ./advantages { parse_favored }
-import ./costs { Experiment, Price, Prices }
+import ./costs { Cost, Experiment, Price, Prices }
 import ./export { write_csv }
 import ./inputs { InputError, make_stock, parse_founders, parse_rates }
 import ./plan { Goal, targets_among }
 import ./population { Stock }
-import ./report { Report }
+import ./report { Advice, Report }
 import ./selection { Favored }
 import ./study { Finding, Method, run_study }
 import ./thresholds { Share, fewest_trials }
@@ -33,12 +33,15 @@ data Options {
   fly_cost: Price?,  // the price of one fly for one generation
   pool_cost: Price?,  // the price of preparing one pool
   read_cost: Price?,  // the price of one read per marker in one pool
+  budget: Cost?,  // the most that a plan may cost
   male_crossovers: Bool,  // let males recombine too, as fruit flies don't
   seed: Int = 1,  // the same seed gives the same report
   csv: Bool,  // print every marker's results as CSV, in place of the report
 }
   where not favor.is_empty(), "--favor is needed",
-    population.values.all(size => size >= 2), "--population has to be at least 2, for both sexes"
+    population.values.all(size => size >= 2), "--population has to be at least 2, for both sexes",
+    budget is none or fly_cost is not none or pool_cost is not none or read_cost is not none,
+    "--budget needs --fly-cost, --pool-cost or --read-cost"
 
 Options is cli.Cli {
   founders as "FOUNDERS",
@@ -51,7 +54,8 @@ Options is cli.Cli {
   power as "--power SHARE",
   fly_cost as "--fly-cost PRICE",
   pool_cost as "--pool-cost PRICE",
-  read_cost as "--read-cost PRICE"
+  read_cost as "--read-cost PRICE",
+  budget as "--budget COST"
 }
 
 // One use of `--favor`. It's cut at its last =, since a marker's name may have one too.
@@ -73,6 +77,7 @@ Favor is FromText {
 // Numbers with commas between them, which are kept in rising order and without repeats.
 type Choices { values: List<Amount> }
 
+fn Choices.smallest(self) -> Amount { @values[0] }
 fn Choices.largest(self) -> Amount { @values[@values.size - 1] }
 
 Choices is Shown {
@@ -158,7 +163,20 @@ fn choose_goal(options: Options, favored: [Favored]) -> Goal? {
     fail InputError { message: "{dearest.description()} would cost over a trillion" }
   }
 
-  Goal { targets, prices }
+  cheapest = Experiment {
+    population: options.population.smallest(),
+    generations: options.generations.smallest(),
+    coverage: options.coverage.smallest(),
+    replicates: 1,
+  }
+
+  goal = Goal { targets, prices, budget: options.budget }
+  lowest = prices.cost_of(cheapest) else panic("it costs no more than the dearest")
+  if not goal.affords(lowest) {
+    fail InputError { message: "--budget buys no line of any design: the cheapest costs {lowest}" }
+  }
+
+  goal
 }
 
 fn run(options: Options) -> Report {
@@ -188,6 +206,7 @@ fn run(options: Options) -> Report {
     findings.append(run_study(design, method))
   }
 
+  advice = goal.map(wanted => Advice { goal: wanted, choice: wanted.choose(findings, method) })
   Report {
     stock,
     favored,
@@ -195,7 +214,7 @@ fn run(options: Options) -> Report {
     seed: options.seed,
     method,
     findings,
-    goal,
+    advice,
   }
 }
 

@@ -209,7 +209,7 @@ test "--csv prints a header, and a row for each marker and number of replicates"
     lines = run_command("{usual} --csv").stdout.lines()
     expect lines.size == 1 + 3 * 5
     expect lines[15].ends_with(
-      ",same,3,2000000,unlinked,,,0.0000,0.0000,0.0000,0.0000,0.0000,1.0000,1.0000,30,"
+      ",same,3,2000000,unlinked,,,0.0000,0.0000,0.0000,0.0000,0.0000,1.0000,1.0000,30,,"
     )
   })
 }
@@ -277,6 +277,28 @@ test "a bad price is refused" with scenarios {
   })
 }
 
+test "a bad budget is refused" with scenarios {
+  with_tool(() => {
+    for budget in ["-0.01", "1000000000000.01"] {
+      expect refusal("{usual} --fly-cost 1 --budget {budget}")
+        == "drift: --budget: has to be from 0 to a trillion (see --help)"
+    }
+
+    expect refusal("{usual} --fly-cost 1 --budget 500.001")
+      == "drift: --budget has to be a number with at most 2 decimal places (see --help)"
+    expect refusal("{usual} --budget 500")
+      == "drift: --budget needs --fly-cost, --pool-cost or --read-cost (see --help)"
+  })
+}
+
+test "any one price asks for a plan, even if it and the budget are 0" with scenarios {
+  option = each("--fly-cost", "--pool-cost", "--read-cost")
+  with_tool(() => {
+    expect run_command("{usual} --power 0.5 {option} 0 --budget 0").stdout.lines()[8]
+      == "Plan: 2 replicates of 30 flies, 8 generations, 30 reads, costing 0.00"
+  })
+}
+
 // Breeding these would never finish, so a refusal shows that it wasn't begun.
 const endless = "founders rates --population 1000,2000 --generations 999999999,1000000000"
 
@@ -286,6 +308,8 @@ test "a plan that can't be made is refused before any breeding" with scenarios {
       == "drift: a plan needs a --favor whose advantage is above 0"
     expect refusal("{endless} --favor gene=1 --coverage 9,5 --fly-cost 0.05 --read-cost 0.000001")
       == "drift: 10 replicates of 2000 flies, 1,000,000,000 generations, 9 reads would cost over a trillion"
+    expect refusal("{endless} --favor gene=1 --coverage 9,5 --read-cost 1 --budget 9.99")
+      == "drift: --budget buys no line of any design: the cheapest costs 10.00"
   })
 }
 
@@ -339,4 +363,24 @@ test "several coverages are compared, each with its own thresholds" with scenari
     "--favor adh=0.3 --population 60 --generations 10 --coverage 100,1,20,100 --replicates 2",
     "three_depths.txt",
   )
+}
+
+const case_prices = "--fly-cost 0.05 --pool-cost 20 --read-cost 1.5"
+
+test "the CSV has each row's coverage and cost, and marks the plan" with scenarios {
+  check_case(
+    "--favor adh=0.5 --population 60 --generations 10 --coverage 10,50 --replicates 3 {case_prices} --csv",
+    "plan.csv",
+    case_founders.lines()[..3].join("\n"),
+  )
+}
+
+test "a budget that buys no line is refused, with the lowest cost" with scenarios {
+  designs = "--population 60,30 --generations 10 --coverage 50,20 --replicates 4"
+  with_tool(() => {
+    expect refusal("{usual} {designs} {case_prices} --budget 114.99")
+      == "drift: --budget buys no line of any design: the cheapest costs 115.00"
+    expect run_command("{usual} {designs} {case_prices} --budget 115").stdout.lines()[11]
+      == "No plan. Nearest: 1 replicate of 30 flies, 10 generations, 20 reads, costing 115.00"
+  })
 }

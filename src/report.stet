@@ -1,7 +1,7 @@
 // The report for people to read.
 import unicode { Align }
 import ./neighbors { Role, role_of }
-import ./plan { Goal }
+import ./plan { Choice, Goal, Offer }
 import ./population { Stock }
 import ./selection { Favored }
 import ./study { Finding, Flags, Method, Tally }
@@ -18,12 +18,15 @@ pub data Report {
   method: Method,
   findings: List<Finding>,
   // This is none if no prices were given.
-  goal: Goal? = none,
+  advice: Advice? = none,
 }
+
+pub data Advice { goal: Goal, choice: Choice }
 
 pub fn Report.text(self) -> Text {
   roles = @roles()
   var sections: List<Text> = [@introduction(), @summary()]
+  if @advice is some(advice) { sections.push(@advice_text(advice)) }
   for finding in @findings {
     sections.push("== {design_text(finding, with_reads: @compares_coverages())} ==\n")
     sections.push(@detections(finding, roles))
@@ -87,7 +90,7 @@ fn Report.summary(self) -> Text {
   var header: List<Text> = ["Flies", "Generations"]
   if @compares_coverages() { header.push("Reads") }
   header += @favored_names()
-  if @goal is not none { header += ["Replicates", "Cost"] }
+  if @advice is not none { header += ["Replicates", "Cost"] }
 
   var rows: List<List<Text>> = [header]
   for finding in @findings {
@@ -97,7 +100,7 @@ fn Report.summary(self) -> Text {
       row.push(if answer is some(lines) { "{lines}" } else { "over {finding.thresholds.size}" })
     }
 
-    if @goal is some(goal) { row += @price_cells(finding, goal) }
+    if @advice is some(advice) { row += @price_cells(finding, advice.goal) }
     rows.push(row)
   }
 
@@ -121,6 +124,25 @@ fn Report.replicates_needed(self, finding: Finding) -> List<Int?> {
   }
 
   @favored.map(variant => finding.selection.replicates_needed(variant.marker, @method))
+}
+
+fn Report.advice_text(self, advice: Advice) -> Text {
+  Offer { finding, experiment, cost } = advice.choice.offer
+  detected = @findings[finding].selection.flags[experiment.replicates - 1]
+  var rows: List<List<Text>> = [["Favored", "Detected"]]
+  for target in advice.goal.targets {
+    rows.push([
+      @name_of(target),
+      percent_with_interval(detected.by_marker[target], @method.judged_trials),
+    ])
+  }
+
+  label = match advice.choice.verdict {
+    :plan => "Plan"
+    :nearest => "No plan. Nearest"
+  }
+
+  "{label}: {experiment.description()}, costing {cost}\n{table_of(rows)}"
 }
 
 fn Report.detections(self, finding: Finding, roles: [Role]) -> Text {

@@ -1,5 +1,4 @@
-import ./costs { Prices }
-import ./samples { made_up_comparison, made_up_report, stock_of }
+import ./samples { made_up_advice, made_up_comparison, made_up_report, stock_of }
 import ./study { Fate }
 
 test "the whole report, worked out by hand" {
@@ -82,13 +81,28 @@ test "each favored variant and each design has its own results, worked out by ha
 }
 
 test "with prices, the summary ends with the most replicates that a target needs, and their cost" {
-  goal = Goal { targets: [3, 1], prices: Prices { fly: 0.5, pool: 3, read: 0 } }
-  expect Report { ..made_up_comparison(), goal }.summary() == """
+  // The dearer design is over this budget, and is still reported.
+  expect made_up_advice(100).summary() == """
     Replicates needed to detect each variant in 60% of trials, with 20% false alarms
       Flies  Generations      m3  m1  Replicates    Cost
           5            8  over 2   2           -       -
-         10           20       1   2           2  212.00
+         10           20       1   2           2  212.01
 
+    """
+}
+
+test "the plan or the nearest follows the summary, with its targets in their order" {
+  expect made_up_advice(212.01).text().split_text("\n\n").list()[2] == """
+    Plan: 2 replicates of 10 flies, 20 generations, 100 reads, costing 212.01
+      Favored         Detected
+           m3  100.0% (72-100)
+           m1   80.0%  (49-94)
+    """
+  expect made_up_advice(52).text().split_text("\n\n").list()[2] == """
+    No plan. Nearest: 1 replicate of 5 flies, 8 generations, 100 reads, costing 26.01
+      Favored        Detected
+           m3  20.0%   (6-51)
+           m1  30.0%  (11-60)
     """
 }
 

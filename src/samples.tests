@@ -1,8 +1,10 @@
 // Helpers that several modules' tests share.
+import ./costs { Cost, Prices }
 import ./genome { Genome, Marker }
 import ./haplotype { Haplotype, Variant }
+import ./plan { Goal }
 import ./population { Stock }
-import ./report { Report }
+import ./report { Advice, Report }
 import ./selection { Favored }
 import ./study { Fate, Finding, Flags, Method, Tally }
 import ./trial { Design }
@@ -168,6 +170,13 @@ pub fn made_up_comparison() -> Report {
     method: Method { calibration_trials: 9, judged_trials: 10, false_alarms: 0.2, power: 0.6 },
     findings: [small, large],
   }
+}
+
+// `made_up_comparison` with prices, at which a line of each design costs 26.002 and 106.002.
+pub fn made_up_advice(budget: Cost) -> Report {
+  report = made_up_comparison()
+  goal = Goal { targets: [3, 1], prices: Prices { fly: 0.5, pool: 3, read: 0.00001 }, budget }
+  Report { ..report, advice: Advice { goal, choice: goal.choose(report.findings, report.method) } }
 }
 
 fn flags(by_marker: [Int], at_all: Int) -> Flags { Flags { by_marker, at_all } }
