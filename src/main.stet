@@ -10,7 +10,7 @@ import ./plan { Goal, targets_among }
 import ./population { Stock }
 import ./report { Advice, Report }
 import ./selection { Favored }
-import ./study { Finding, Method, run_study }
+import ./study { Finding, Method, recheck, run_study }
 import ./thresholds { Share, fewest_trials }
 import ./trial { Amount, Design }
 
@@ -179,6 +179,18 @@ fn choose_goal(options: Options, favored: [Favored]) -> Goal? {
   goal
 }
 
+fn Options.design(self, stock: Stock, favored: [Favored], population: Amount) -> Design {
+  Design {
+    stock,
+    favored,
+    population,
+    generations: @generations.values,
+    replicates: @replicates,
+    coverages: @coverage.values,
+    seed: @seed,
+  }
+}
+
 fn run(options: Options) -> Report {
   // Every study is run as the options say,
   claim before run_study(design, method) { options.asks_for(design) and options.judges_by(method) }
@@ -193,20 +205,16 @@ fn run(options: Options) -> Report {
   goal = choose_goal(options, favored)
   var findings = List<Finding>()
   for population in options.population.values {
-    design = Design {
-      stock: copy stock,
-      favored: copy favored,
-      population,
-      generations: copy options.generations.values,
-      replicates: options.replicates,
-      coverages: copy options.coverage.values,
-      seed: options.seed,
-    }
-
-    findings.append(run_study(design, method))
+    findings.append(run_study(options.design(stock, favored, population), method))
   }
 
-  advice = goal.map(wanted => Advice { goal: wanted, choice: wanted.choose(findings, method) })
+  advice = goal.map(wanted => {
+    choice = wanted.choose(findings, method)
+    experiment = choice.offer.experiment
+    design = options.design(stock, favored, experiment.population)
+    Advice { goal: wanted, choice, rechecked: recheck(design, experiment, method) }
+  })
+
   Report {
     stock,
     favored,

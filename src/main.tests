@@ -367,6 +367,26 @@ test "several coverages are compared, each with its own thresholds" with scenari
 
 const case_prices = "--fly-cost 0.05 --pool-cost 20 --read-cost 1.5"
 
+test "a plan has to detect every variant that has an advantage, and no other" with scenarios {
+  designs = "--population 40,120 --generations 10 --coverage 15,60 --replicates 5"
+  check_case(
+    "--favor adh=0.4 --favor hsp=0.3 --favor far=0 {designs} {case_prices}",
+    "two_targets.txt",
+  )
+}
+
+test "a plan may cost the whole budget, once it's rounded up, and no more" with scenarios {
+  (budget, output_file) = each(("52.81", "exact_budget.txt"), ("52.80", "a_cent_short.txt"))
+  design = "--population 60 --generations 10 --coverage 50 --replicates 4"
+  prices = "--fly-cost 0.010001 --pool-cost 0.1 --read-cost 0.07"
+  check_case("--favor adh=0.3 {design} {prices} --budget {budget}", output_file)
+}
+
+test "a tie goes to fewer generations, and the largest seed can be rechecked" with scenarios {
+  designs = "--population 40,100 --generations 4,5 --coverage 50 --replicates 2"
+  check_case("--favor adh=1 {designs} --seed 9223372036854775807 --pool-cost 25", "tie.txt")
+}
+
 test "the CSV has each row's coverage and cost, and marks the plan" with scenarios {
   check_case(
     "--favor adh=0.5 --population 60 --generations 10 --coverage 10,50 --replicates 3 {case_prices} --csv",

@@ -21,7 +21,8 @@ pub data Report {
   advice: Advice? = none,
 }
 
-pub data Advice { goal: Goal, choice: Choice }
+// `rechecked` is what the chosen experiment flagged when it was tried afresh.
+pub data Advice { goal: Goal, choice: Choice, rechecked: Flags }
 
 pub fn Report.text(self) -> Text {
   roles = @roles()
@@ -129,11 +130,12 @@ fn Report.replicates_needed(self, finding: Finding) -> List<Int?> {
 fn Report.advice_text(self, advice: Advice) -> Text {
   Offer { finding, experiment, cost } = advice.choice.offer
   detected = @findings[finding].selection.flags[experiment.replicates - 1]
-  var rows: List<List<Text>> = [["Favored", "Detected"]]
+  var rows: List<List<Text>> = [["Favored", "Detected", "Rechecked"]]
   for target in advice.goal.targets {
     rows.push([
       @name_of(target),
       percent_with_interval(detected.by_marker[target], @method.judged_trials),
+      percent_with_interval(advice.rechecked.by_marker[target], @method.judged_trials),
     ])
   }
 

@@ -94,15 +94,15 @@ test "with prices, the summary ends with the most replicates that a target needs
 test "the plan or the nearest follows the summary, with its targets in their order" {
   expect made_up_advice(212.01).text().split_text("\n\n").list()[2] == """
     Plan: 2 replicates of 10 flies, 20 generations, 100 reads, costing 212.01
-      Favored         Detected
-           m3  100.0% (72-100)
-           m1   80.0%  (49-94)
+      Favored         Detected       Rechecked
+           m3  100.0% (72-100)  80.0%  (49-94)
+           m1   80.0%  (49-94)  20.0%   (6-51)
     """
   expect made_up_advice(52).text().split_text("\n\n").list()[2] == """
     No plan. Nearest: 1 replicate of 5 flies, 8 generations, 100 reads, costing 26.01
-      Favored        Detected
-           m3  20.0%   (6-51)
-           m1  30.0%  (11-60)
+      Favored        Detected       Rechecked
+           m3  20.0%   (6-51)  80.0%  (49-94)
+           m1  30.0%  (11-60)  20.0%   (6-51)
     """
 }
 

@@ -176,7 +176,8 @@ pub fn made_up_comparison() -> Report {
 pub fn made_up_advice(budget: Cost) -> Report {
   report = made_up_comparison()
   goal = Goal { targets: [3, 1], prices: Prices { fly: 0.5, pool: 3, read: 0.00001 }, budget }
-  Report { ..report, advice: Advice { goal, choice: goal.choose(report.findings, report.method) } }
+  choice = goal.choose(report.findings, report.method)
+  Report { ..report, advice: Advice { goal, choice, rechecked: flags([0, 2, 0, 8, 0], 8) } }
 }
 
 fn flags(by_marker: [Int], at_all: Int) -> Flags { Flags { by_marker, at_all } }

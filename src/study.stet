@@ -81,6 +81,27 @@ pub fn run_study(design: Design, method: Method) -> List<Finding> {
   findings
 }
 
+// Tries one experiment afresh, with the stock and advantages of the design that it was chosen from.
+// Returns what its trials flag in a run with the next seed.
+pub fn recheck(design: Design, experiment: Experiment, method: Method) -> Flags {
+  fresh = Design {
+    ..design,
+    population: experiment.population,
+    generations: [experiment.generations],
+    replicates: experiment.replicates,
+    coverages: [experiment.coverage],
+    seed: next_seed(design.seed),
+  }
+
+  thresholds = calibrate(fresh, method.calibration_trials, method.false_alarms)
+  tallies = judge_trials(fresh, thresholds, :selection, method.judged_trials)
+  tallies[0][0].flags[experiment.replicates - 1]
+}
+
+fn next_seed(seed: Int) -> Int {
+  if seed == Int.max_value() { 0 } else { seed + 1 }
+}
+
 // Returns a tally for each stage and depth.
 fn judge_trials(
   design: Design,

@@ -110,3 +110,13 @@ test "more lines find a favored variant and its neighbor, but not an unlinked ma
   expect flags[3].by_marker[0] >= 30 and flags[3].by_marker[1] >= 30
   expect flags[3].by_marker[2] <= 4 and flags[3].by_marker[3] == 0
 }
+
+test "a recheck finds what a whole study with the next seed does" {
+  (seed, next) = each((1, 2), (-1, 0), (Int.min_value(), Int.min_value() + 1), (Int.max_value(), 0))
+  design = Design { ..small_design(), population: 10, replicates: 3, coverages: [5, 30], seed }
+  for finding in run_study(Design { ..design, seed: next }, method) {
+    for at, flags in finding.selection.flags {
+      expect recheck(design, finding.experiment(at + 1), method) == flags
+    }
+  }
+}

@@ -27,6 +27,35 @@ test "no line is shared between trials, seeds or replicates" {
   expect histories.size == 2 * 3 * 3 * 4
 }
 
+// A recheck has the next seed, which mustn't just renumber the same trials.
+test "no line comes again in any trial of the next seed" {
+  seeds = each([1, 2], [-1, 0], [Int.max_value(), 0], [Int.min_value(), Int.min_value() + 1])
+
+  // Each founder has a marker of its own, so lines that were founded apart have different counts.
+  founders = List.filled_by(8, at => "{"0".repeat(at)}1{"0".repeat(7 - at)}")
+  design = Design {
+    ..small_design(),
+    stock: stock_of(List.filled(8, ("2", 0.0)), founders.map(text => text[..])),
+    favored: [],
+    population: 500,
+    generations: [1],
+    replicates: 2,
+    coverages: [1],
+  }
+
+  var foundings = Set<List<Int>>()
+  for seed in seeds {
+    for purpose in Purpose.all {
+      for number in 0..50 {
+        trial = run_trial(Design { ..design, seed }, TrialId { purpose, number })
+        for start in trial.founded { foundings.add(start.counts.map(count => count.ones)) }
+      }
+    }
+  }
+
+  expect foundings.size == 2 * 3 * 50 * 2
+}
+
 test "asking for fewer stages or replicates doesn't change the rest" {
   full = first_trial(small_design(), :selection)
   part = first_trial(Design { ..small_design(), generations: [8], replicates: 2 }, :selection)
