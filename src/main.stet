@@ -198,6 +198,9 @@ fn run(options: Options) -> Report {
   // and the report goes by the same rates and numbers of trials.
   claim if succeeds { options.judges_by(result.method) }
 
+  // No time is spent on a recheck that won't be shown.
+  claim if options.csv { recheck never called }
+
   method = choose_method(options)
   stock = load_stock(options)
   pairs = options.favor.map(favor => (favor.marker, favor.numbers))
@@ -212,7 +215,8 @@ fn run(options: Options) -> Report {
     choice = wanted.choose(findings, method)
     experiment = choice.offer.experiment
     design = options.design(stock, favored, experiment.population)
-    Advice { goal: wanted, choice, rechecked: recheck(design, experiment, method) }
+    rechecked = if options.csv { none } else { recheck(design, experiment, method) }
+    Advice { goal: wanted, choice, rechecked }
   })
 
   Report {

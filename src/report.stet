@@ -21,8 +21,8 @@ pub data Report {
   advice: Advice? = none,
 }
 
-// `rechecked` is what the chosen experiment flagged when it was tried afresh.
-pub data Advice { goal: Goal, choice: Choice, rechecked: Flags }
+// `rechecked` is what the chosen experiment flagged when it was tried afresh. The CSV has none.
+pub data Advice { goal: Goal, choice: Choice, rechecked: Flags? }
 
 pub fn Report.text(self) -> Text {
   roles = @roles()
@@ -130,12 +130,13 @@ fn Report.replicates_needed(self, finding: Finding) -> List<Int?> {
 fn Report.advice_text(self, advice: Advice) -> Text {
   Offer { finding, experiment, cost } = advice.choice.offer
   detected = @findings[finding].selection.flags[experiment.replicates - 1]
+  rechecked = advice.rechecked else panic("only the CSV goes without a recheck")
   var rows: List<List<Text>> = [["Favored", "Detected", "Rechecked"]]
   for target in advice.goal.targets {
     rows.push([
       @name_of(target),
       percent_with_interval(detected.by_marker[target], @method.judged_trials),
-      percent_with_interval(advice.rechecked.by_marker[target], @method.judged_trials),
+      percent_with_interval(rechecked.by_marker[target], @method.judged_trials),
     ])
   }
 
