@@ -98,6 +98,71 @@ test "a design's results don't depend on which others were asked for" with scena
   })
 }
 
+const several = "--population 12,30 --generations 4,8 --coverage 5,30"
+
+test "prices and a budget change no design's results" with scenarios {
+  priced = each("--fly-cost 0", "--read-cost 1 --budget 10")
+  with_tool(() => {
+    (before, after) = ("{usual} {several}", "{usual} {several} {priced}")
+    (_, some(details)) = run_command(before).stdout.cut_text("==") else panic("it has no details")
+    expect run_command(after).stdout.ends_with(details)
+    expect results_in(run_command("{after} --csv").stdout)
+      == results_in(run_command("{before} --csv").stdout)
+  })
+}
+
+// The CSV's rows, without their cost and plan.
+fn results_in(csv: Str) -> List<Text> {
+  csv.lines().map(row => row.split(',').list()[..18].join(","))
+}
+
+type Budget = Int where 78 <= it <= 1000
+
+test "I'm told to run what I can afford, and a plan is the cheapest that works" (
+  seed: Int,
+  power: Percent,
+  budget: Budget,
+) with scenarios {
+  // At these prices, the cheapest line costs 78 and the dearest experiment 960.
+  var command = "founders rates --favor other=1 --favor far=0 --favor gene=1 {quick} {several}"
+  command += " --fly-cost 1 --pool-cost 10 --read-cost 1 --budget {budget}"
+  command += " --seed {seed} --power 0.{power.zero_pad(2)}"
+  with_tool(() => {
+    csv = run_command("{command} --csv").stdout
+    var working = List<Int>(), chosen = List<(Text, Text, Int, Bool)>()
+    for row in csv.lines().filter(line => line.split(',').get(4) == "gene") {
+      cells = row.split(',').list()
+      [flies, generations, lines, reads] =
+        [0, 1, 2, 17].filter_map(at => cells[at].to_int()) else panic("they're counts")
+      cost = lines * (flies * generations + 2 * (10 + reads))
+      expect cells[18] == "{cost}.00"
+
+      same_depth = csv.lines().filter(other => other.split(',').get(17) == cells[17]).join("\n")
+      works = ["other", "gene"].all(target => {
+        percents_flagged(same_depth, "{flies},{generations},", target)[lines - 1..]
+          .all(percent => percent >= power)
+      })
+
+      if works and cost <= budget { working.push(cost) }
+      if cells[19].is_empty() { continue }
+      var wording = "{lines.with_noun("replicate", "replicates")} of {flies} flies, "
+      wording += "{generations} generations, {reads} reads, costing {cost}.00"
+      chosen.push((cells[19], wording, cost, works))
+    }
+
+    [(verdict, wording, cost, works)] = chosen else panic("one experiment is chosen")
+    told = run_command(command).stdout.lines()[17]
+    expect cost <= budget
+    if working.min() is some(lowest) {
+      expect (verdict, cost, works) == ("plan", lowest, true)
+      expect told == "Plan: {wording}"
+    } else {
+      expect verdict == "nearest"
+      expect told == "No plan. Nearest: {wording}"
+    }
+  })
+}
+
 test "designs are listed by size, then generations, then coverage" with scenarios {
   with_tool(() => {
     result = run_command("{usual} --population 9,4 --generations 2,1 --coverage 7,1")

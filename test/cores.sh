@@ -19,13 +19,21 @@ study() {
     --neutral-trials 119 "$@"
 }
 
+plan() {
+  study "$1" --coverage 10,30 --fly-cost 0.05 --read-cost 1
+}
+
 study 1 > report
 study 1 --csv > table
 test "$(wc -l < table)" -eq 1801
+plan 1 > advice
+grep -q Rechecked advice
 
 for cores in 1 2 3 8; do
   study "$cores" > again
   cmp report again || { echo "the report differs on $cores cores"; exit 1; }
   study "$cores" --csv > again
   cmp table again || { echo "the CSV differs on $cores cores"; exit 1; }
+  plan "$cores" > again
+  cmp advice again || { echo "the plan differs on $cores cores"; exit 1; }
 done

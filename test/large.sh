@@ -32,6 +32,13 @@ test "$(wc -l < out.csv)" -eq 60001
 expect_between m100 flagged 1 1
 expect_between m100 end 0.95 1
 
+# One read can't detect anything, so the plan has to pay for 80, at the highest prices.
+"$PROGRAM" founders.csv crossovers.csv --favor m100=0.5 --population 500 --generations 30 \
+  --coverage 1,80 --replicates 3 --trials 8 --neutral-trials 19 --budget 1000000000000 \
+  --fly-cost 1000000 --pool-cost 1000000 --read-cost 1000000 > report
+grep -qx 'Plan: 1 replicate of 500 flies, 30 generations, 80 reads, costing 15162000000.00' report ||
+  { head -n 12 report; exit 1; }
+
 # So many flies hardly drift. From a half, an advantage of 1 gives 0.5833 and then 0.6601.
 printf 'marker,chromosome,position,A,B\ngene,2,1000,1,0\nother,3,1000,0,1\n' > founders.csv
 "$PROGRAM" founders.csv crossovers.csv --favor gene=1 --population 1000000 --generations 2 \
