@@ -198,6 +198,14 @@ fn run(options: Options) -> Report {
   // and the report goes by the same rates and numbers of trials.
   claim if succeeds { options.judges_by(result.method) }
 
+  // A choice is made just when there are prices, and it's sound for the results in the report.
+  claim if succeeds { (result.advice is not none) == options.has_price() }
+  claim if succeeds and result.advice is some(advice) {
+    options.sets_goal(advice.goal, result.favored)
+      and advice.goal.is_within_budget(advice.choice.offer, result.findings)
+      and advice.goal.is_cheapest_that_works(advice.choice, result.findings, result.method)
+  }
+
   // No time is spent on a recheck that won't be shown.
   claim if options.csv { recheck never called }
 
@@ -244,6 +252,21 @@ spec fn Options.judges_by(self, method: Method) -> Bool {
     and method.judged_trials == @trials
     and method.false_alarms == @false_alarms
     and method.power == @power
+}
+
+spec fn Options.has_price(self) -> Bool {
+  @fly_cost is not none or @pool_cost is not none or @read_cost is not none
+}
+
+spec fn Options.sets_goal(self, goal: Goal, favored: [Favored]) -> Bool {
+  goal.prices.fly == (@fly_cost else 0)
+    and goal.prices.pool == (@pool_cost else 0)
+    and goal.prices.read == (@read_cost else 0)
+    and goal.budget == @budget
+    and every marker: Size {
+      goal.targets.has(marker)
+        == favored.any(variant => variant.marker == marker and variant.advantage > 0.0)
+    }
 }
 
 fn main() -> u8 {

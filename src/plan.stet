@@ -23,6 +23,11 @@ pub type Verdict =
 pub data Choice { verdict: Verdict, offer: Offer }
 
 pub fn targets_among(favored: [Favored]) -> List<Size> {
+  claim every marker: Size {
+    result.has(marker)
+      == favored.any(variant => variant.marker == marker and variant.advantage > 0.0)
+  }
+
   favored.filter(variant => variant.advantage > 0.0).map(variant => variant.marker)
 }
 
@@ -33,6 +38,12 @@ pub fn Goal.cost(self, finding: Finding, replicates: Amount) -> Cost {
 
 // Returns the largest of the targets' replicates needed, or none if any needs more than were tried.
 pub fn Goal.replicates_needed(self, finding: Finding, method: Method) -> Amount? {
+  claim if result is some(needed) { @works(finding, needed, method) }
+  claim every lines: Amount {
+    @works(finding, lines, method)
+      == (result is some(needed) and needed <= lines <= finding.selection.flags.size)
+  }
+
   var most = 1
   for target in @targets {
     most = max(most, try finding.selection.replicates_needed(target, method))
@@ -45,14 +56,23 @@ pub fn Goal.affords(self, cost: Cost) -> Bool { @budget is not some(budget) or c
 
 // The budget has to buy one line of some design.
 pub fn Goal.choose(self, findings: [Finding], method: Method) -> Choice {
+  claim @is_within_budget(result.offer, findings)
+  claim @is_cheapest_that_works(result, findings, method)
+
   if @cheapest(findings, method) is some(offer) { return Choice { verdict: :plan, offer } }
   offer = @nearest(findings) else panic("a budget that buys no line was refused")
   Choice { verdict: :nearest, offer }
 }
 
 fn Goal.cheapest(self, findings: [Finding], method: Method) -> Offer? {
+  claim if result is some(offer) { @could_be_plan(offer, findings, method) }
+  claim every finding in findings { @has_nothing_cheaper(finding, method, result) }
+
   var best: Offer? = none
   for at, finding in findings {
+    invariant if best is some(so_far) { @could_be_plan(so_far, findings, method) }
+    invariant every earlier in findings[..at] { @has_nothing_cheaper(earlier, method, best) }
+
     replicates = @replicates_needed(finding, method) else continue
     offer = @offer(findings, at, replicates)
     if not @affords(offer.cost) { continue }
@@ -63,9 +83,15 @@ fn Goal.cheapest(self, findings: [Finding], method: Method) -> Offer? {
 }
 
 fn Goal.nearest(self, findings: [Finding]) -> Offer? {
+  claim if result is some(offer) { @is_within_budget(offer, findings) }
+
   var best: Offer? = none, most_detections = 0
   for at, finding in findings {
+    invariant if best is some(so_far) { @is_within_budget(so_far, findings) }
+
     for lines, flags in finding.selection.flags {
+      invariant if best is some(so_far) { @is_within_budget(so_far, findings) }
+
       offer = @offer(findings, at, lines + 1)
       if not @affords(offer.cost) { continue }
       detections = @fewest_detections(flags)
@@ -96,4 +122,50 @@ fn Goal.offer(self, findings: [Finding], at: Size, replicates: Amount) -> Offer 
 fn Offer.rank(self) -> (Cost, Int, Int, Int, Int) {
   Experiment { population, generations, coverage, replicates } = @experiment
   (@cost, generations, replicates, population, coverage)
+}
+
+// Whether the offer is for a design that was tried, at its true cost, and the budget covers that.
+pub spec fn Goal.is_within_budget(self, offer: Offer, findings: [Finding]) -> Bool {
+  offer.finding < findings.size
+    and offer.experiment == findings[offer.finding].experiment(offer.experiment.replicates)
+    and @prices.charges(offer.experiment, offer.cost)
+    and if @budget is some(budget) { offer.cost <= budget }
+}
+
+// A plan works. If the budget covers any experiment that works, there's a plan that costs no more.
+pub spec fn Goal.is_cheapest_that_works(
+  self,
+  choice: Choice,
+  findings: [Finding],
+  method: Method,
+) -> Bool {
+  match choice.verdict {
+    :plan => @could_be_plan(choice.offer, findings, method)
+      and every finding in findings { @has_nothing_cheaper(finding, method, choice.offer) }
+    :nearest => every finding in findings { @has_nothing_cheaper(finding, method, none) }
+  }
+}
+
+spec fn Goal.could_be_plan(self, offer: Offer, findings: [Finding], method: Method) -> Bool {
+  @is_within_budget(offer, findings)
+    and @works(findings[offer.finding], offer.experiment.replicates, method)
+}
+
+// Whether no number of this design's lines works, is within the budget and costs less than `best`.
+spec fn Goal.has_nothing_cheaper(self, finding: Finding, method: Method, best: Offer?) -> Bool {
+  every lines: Amount {
+    every cost: Cost {
+      if @works(finding, lines, method) and @prices.charges(finding.experiment(lines), cost) {
+        (@budget is some(budget) and cost > budget) or (best is some(offer) and offer.cost <= cost)
+      }
+    }
+  }
+}
+
+// Whether every target reached the power with this many lines, and with any more that were tried.
+spec fn Goal.works(self, finding: Finding, lines: Int, method: Method) -> Bool {
+  flags = finding.selection.flags
+  1 <= lines <= flags.size and every target in @targets {
+    every at in lines - 1..flags.size { flags[at].has_power(target, method) }
+  }
 }

@@ -44,6 +44,10 @@ pub data Finding {
 }
 
 pub fn Finding.experiment(self, replicates: Amount) -> Experiment {
+  // The plan's claims price a design through this function.
+  claim result.population == @population and result.generations == @generations
+  claim result.coverage == @coverage and result.replicates == replicates
+
   Experiment { population: @population, generations: @generations, coverage: @coverage, replicates }
 }
 
@@ -192,7 +196,7 @@ pub spec fn Tally.needs(self, marker: Size, method: Method, answer: Int?) -> Boo
   }
 }
 
-spec fn Flags.has_power(self, marker: Size, method: Method) -> Bool {
+pub spec fn Flags.has_power(self, marker: Size, method: Method) -> Bool {
   marker < @by_marker.size
     and @by_marker[marker] * 1_000_000 >= method.power.units * method.judged_trials
 }
