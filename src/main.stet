@@ -206,6 +206,14 @@ fn run(options: Options) -> Report {
       and advice.goal.is_cheapest_that_works(advice.choice, result.findings, result.method)
   }
 
+  // The recheck is of that choice, and it's told the seed that the studies had.
+  claim before recheck(design, experiment, method) {
+    design.seed == options.seed
+      and options.judges_by(method)
+      and last Goal.choose returned choice
+      and experiment == choice.offer.experiment
+  }
+
   // No time is spent on a recheck that won't be shown.
   claim if options.csv { recheck never called }
 

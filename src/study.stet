@@ -88,6 +88,19 @@ pub fn run_study(design: Design, method: Method) -> List<Finding> {
 // Tries one experiment afresh, with the stock and advantages of the design that it was chosen from.
 // Returns what its trials flag in a run with the next seed.
 pub fn recheck(design: Design, experiment: Experiment, method: Method) -> Flags {
+  // It sets new thresholds and judges new trials, none of which have the study's seed.
+  claim before calibrate(tried, trials, false_alarms) {
+    is_retrial(tried, design, experiment)
+      and trials == method.calibration_trials
+      and false_alarms == method.false_alarms
+  }
+
+  claim before judge_trials(tried, _, purpose, trials) {
+    is_retrial(tried, design, experiment)
+      and purpose == :selection
+      and trials == method.judged_trials
+  }
+
   fresh = Design {
     ..design,
     population: experiment.population,
@@ -100,6 +113,16 @@ pub fn recheck(design: Design, experiment: Experiment, method: Method) -> Flags 
   thresholds = calibrate(fresh, method.calibration_trials, method.false_alarms)
   tallies = judge_trials(fresh, thresholds, :selection, method.judged_trials)
   tallies[0][0].flags[experiment.replicates - 1]
+}
+
+spec fn is_retrial(tried: Design, studied: Design, experiment: Experiment) -> Bool {
+  tried.seed != studied.seed
+    and identical(tried.stock, studied.stock)
+    and identical(tried.favored, studied.favored)
+    and tried.population == experiment.population
+    and tried.generations == [experiment.generations]
+    and tried.replicates == experiment.replicates
+    and tried.coverages == [experiment.coverage]
 }
 
 fn next_seed(seed: Int) -> Int {
