@@ -17,7 +17,24 @@ import ./trial { Amount, Design }
 const usual_coverage = Choices { values: [80] }
 
 // Simulates a breeding experiment, and reports how many replicate lines it needs to tell a favored
-// variant from chance.
+// variant from chance. Each design is a size, a number of generations and a coverage.
+//
+// Any price asks for a plan: the cheapest design, at its replicates needed, that's within the
+// budget and detects every variant whose advantage is above 0. If there's none, the nearest is
+// shown: what the budget buys that best detects the least detected of them. Ties go to the cheaper,
+// and then to fewer generations, replicates, flies and reads. The choice is rechecked with the next
+// seed, which never changes it. The CSV has no recheck, and ends with coverage, cost and plan.
+//
+// A price is from 0 to a million, with up to six decimal places, and is 0 if it's left out. An
+// experiment costs replicates x (flies x generations x fly + 2 x (pool + coverage x read)), rounded
+// up to two places, and none may cost over a trillion. A budget is from 0 to a trillion, with up to
+// two places. It needs a price, and has to buy at least one line.
+//
+// An example of a plan:
+// drift founders.csv crossovers.csv --favor adh=0.1 --population 100,300 --generations 20,40 \
+// --coverage 20,80,320 --fly-cost 0.01 --pool-cost 20 --read-cost 1.5 --budget 5000
+//
+// Arguments:
 data Options {
   founders: cli.File,  // CSV of marker,chromosome,position and a 0 or 1 for each founder
   crossovers: cli.File,  // CSV of chromosome,start,cm_per_mb
@@ -33,7 +50,7 @@ data Options {
   fly_cost: Price?,  // the price of one fly for one generation
   pool_cost: Price?,  // the price of preparing one pool
   read_cost: Price?,  // the price of one read per marker in one pool
-  budget: Cost?,  // the most that a plan may cost
+  budget: Cost?,  // the most that a plan may cost (no limit by default)
   male_crossovers: Bool,  // let males recombine too, as fruit flies don't
   seed: Int = 1,  // the same seed gives the same report
   csv: Bool,  // print every marker's results as CSV, in place of the report

@@ -327,6 +327,20 @@ test "a mistake in the options is refused" with scenarios {
   })
 }
 
+test "the help's example makes a plan" with scenarios {
+  scenarios.run(
+    main,
+    autostart: false,
+    files: [("founders.csv", case_founders), ("crossovers.csv", case_rates)],
+    () => {
+      help = run_command("--help").stdout.replace("\\\n", "")
+      example = help.lines().filter_map(line => line.trim().strip_prefix("drift "))[0]
+      result = run_command("{example} --trials 5 --neutral-trials 19 --replicates 3 --power 0.5")
+      expect result.stdout.contains("\nPlan: ")
+    },
+  )
+}
+
 test "a bad price is refused" with scenarios {
   option = each("--fly-cost", "--pool-cost", "--read-cost")
   with_tool(() => {
