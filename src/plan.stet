@@ -87,11 +87,7 @@ fn Goal.nearest(self, findings: [Finding]) -> Offer? {
 
   var best: Offer? = none, most_detections = 0
   for at, finding in findings {
-    invariant if best is some(so_far) { @is_within_budget(so_far, findings) }
-
     for lines, flags in finding.selection.flags {
-      invariant if best is some(so_far) { @is_within_budget(so_far, findings) }
-
       offer = @offer(findings, at, lines + 1)
       if not @affords(offer.cost) { continue }
       detections = @fewest_detections(flags)

@@ -112,6 +112,7 @@ pub fn run_trial(design: Design, id: TrialId) -> Trial {
 
   var line_seeds = random.stream(design.seed, id.stream())
   for _ in 0..design.replicates {
+    // The lines so far have sound counts, and `breed_line` vouches for each new one.
     invariant trial.has_sound_counts(design.population)
 
     // Breeding and each generation's reads have their own streams, which start again for each
