@@ -52,6 +52,9 @@ There are none.
 - A design's results don't depend on the number of cores. The seed is 1 unless it's given.
 - A list of sizes, generations or coverages is sorted, and its repeats are dropped. No number in one
   may start with 0, so that 1,000 is refused.
+- A price or a budget goes by its value, so 1e3 and 0.1000000 are accepted.
+- In sentences and headings, replicates, generations and reads have their thousands grouped, as in
+  "500 or 1,000 reads". Flies, costs, tables and the CSV don't.
 - A cost is rounded up once, for the whole experiment, so two lines may cost less than twice one.
 - If a design costs over a trillion and the budget also buys no line, the refusal is for the first.
 - Only `--favor` adds up when it's repeated. For any other option, the last value counts.
