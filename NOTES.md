@@ -1,7 +1,11 @@
 # Notes
 
 ## Open questions about the spec
-There are none.
+- Should a `--min-replicates` above `--replicates` raise it? For now it's refused, even if
+  `--replicates` was left at 10. That many lines would have no rates to show, and breeding more would
+  change a design's own results (rule 9), such as its replicates needed and its lost variants.
+- What should happen if the budget buys one line, but not the minimum, of any design? For now it's
+  refused, as a budget that buys no line is, since anything named would break rule 7 or rule 11.
 
 ## Rules that must always hold
 1. The variant counts at each marker total exactly twice the population.
@@ -14,10 +18,12 @@ There are none.
    nearest experiment needn't have, and is only ever shown as "No plan".
 6. The same inputs and seed give the same report.
 7. Nothing that I'm told to run costs more than my budget, whether it's a plan or the nearest.
-8. A plan reached my power for every target, and no other design's needed replicates cost less.
+8. A plan reached my power for every target, and no other design costs less at its needed
+   replicates, or at my minimum if that's more.
 9. A design's results are exactly what it gets alone, whatever other sizes, generations, coverages,
-   prices or budget I give.
+   prices, budget or minimum I give.
 10. The recheck shares no trial with those that made the choice, and never changes the choice.
+11. I'm never told to run fewer lines than my minimum, whether it's a plan or the nearest.
 
 ## Other rules that a user would notice
 - Founders aren't mixed before the experiment starts: a founding fly has two founders' whole sets of
@@ -56,6 +62,7 @@ There are none.
 - In sentences and headings, replicates, generations and reads have their thousands grouped, as in
   "500 or 1,000 reads". Flies, costs, tables and the CSV don't.
 - A cost is rounded up once, for the whole experiment, so two lines may cost less than twice one.
-- If a design costs over a trillion and the budget also buys no line, the refusal is for the first.
+- If a design costs over a trillion and the budget is also too small, the refusal is for the first.
+- `--min-replicates 1` changes no answer, but like any other minimum it's refused without a price.
 - Only `--favor` adds up when it's repeated. For any other option, the last value counts.
 - Counts on the command line go up to a billion. Memory and time run out well before that.
