@@ -10,6 +10,7 @@ pub data Goal {
   targets: List<Size> where not it.is_empty(),
   prices: Prices,
   budget: Cost? = none,
+  min_replicates: Amount = 1,
 }
 
 // An experiment that was tried, and its cost. `finding` is an index into the findings.
@@ -17,7 +18,7 @@ pub data Offer { finding: Size, experiment: Experiment, cost: Cost }
 
 // The CSV shows these names.
 pub type Verdict =
-  | plan     // is the cheapest that has its design's replicates needed
+  | plan     // is the cheapest that has its design's replicates needed, and the minimum
   | nearest  // is the best that the budget buys, when that's no plan
 
 pub data Choice { verdict: Verdict, offer: Offer }
@@ -36,15 +37,17 @@ pub fn Goal.cost(self, finding: Finding, replicates: Amount) -> Cost {
     else panic("a design that costs over a trillion was refused")
 }
 
-// Returns the largest of the targets' replicates needed, or none if any needs more than were tried.
+// Returns the largest of the minimum and the targets' replicates needed, or none if any target
+// needs more than were tried.
 pub fn Goal.replicates_needed(self, finding: Finding, method: Method) -> Amount? {
+  require @min_replicates <= finding.selection.flags.size
   claim if result is some(needed) { @works(finding, needed, method) }
   claim every lines: Amount {
     @works(finding, lines, method)
       == (result is some(needed) and needed <= lines <= finding.selection.flags.size)
   }
 
-  var most = 1
+  var most = Int(@min_replicates)
   for target in @targets {
     most = max(most, try finding.selection.replicates_needed(target, method))
   }
@@ -54,13 +57,14 @@ pub fn Goal.replicates_needed(self, finding: Finding, method: Method) -> Amount?
 
 pub fn Goal.affords(self, cost: Cost) -> Bool { @budget is not some(budget) or cost <= budget }
 
-// The budget has to buy one line of some design.
+// The minimum has to have been tried, and the budget has to buy that many lines of some design.
 pub fn Goal.choose(self, findings: [Finding], method: Method) -> Choice {
   claim @is_within_budget(result.offer, findings)
   claim @is_cheapest_that_works(result, findings, method)
+  claim result.offer.experiment.replicates >= @min_replicates
 
   if @cheapest(findings, method) is some(offer) { return Choice { verdict: :plan, offer } }
-  offer = @nearest(findings) else panic("a budget that buys no line was refused")
+  offer = @nearest(findings) else panic("a budget that buys too few lines was refused")
   Choice { verdict: :nearest, offer }
 }
 
@@ -84,10 +88,12 @@ fn Goal.cheapest(self, findings: [Finding], method: Method) -> Offer? {
 
 fn Goal.nearest(self, findings: [Finding]) -> Offer? {
   claim if result is some(offer) { @is_within_budget(offer, findings) }
+  claim if result is some(offer) { offer.experiment.replicates >= @min_replicates }
 
   var best: Offer? = none, most_detections = 0
   for at, finding in findings {
     for lines, flags in finding.selection.flags {
+      if lines + 1 < @min_replicates { continue }
       offer = @offer(findings, at, lines + 1)
       if not @affords(offer.cost) { continue }
       detections = @fewest_detections(flags)
@@ -158,10 +164,11 @@ spec fn Goal.has_nothing_cheaper(self, finding: Finding, method: Method, best: O
   }
 }
 
-// Whether every target reached the power with this many lines, and with any more that were tried.
+// Whether this many lines meet the minimum, and every target reached the power with them and with
+// any more that were tried.
 spec fn Goal.works(self, finding: Finding, lines: Int, method: Method) -> Bool {
   flags = finding.selection.flags
-  1 <= lines <= flags.size and every target in @targets {
+  @min_replicates <= lines <= flags.size and every target in @targets {
     every at in lines - 1..flags.size { flags[at].has_power(target, method) }
   }
 }

@@ -51,28 +51,54 @@ test "a lucky number of lines is no plan, but it can be the nearest" {
   expect chosen(free, [finding((2, 1, 1), [(1, 1), (4, 4), (4, 2)])]) == (:nearest, 0, 2)
 }
 
+test "the minimum can make another design the cheapest" {
+  // A line of the first costs 100, and one is enough. The second needs three, at 40 each.
+  findings = [
+    finding((100, 1, 1), [(4, 4), (4, 4), (4, 4)]),
+    finding((40, 1, 1), [(0, 0), (2, 2), (4, 4)]),
+  ]
+  goal = Goal { ..free, prices: Prices { ..free.prices, fly: 1 } }
+  expect chosen(goal, findings) == (:plan, 0, 1)
+  expect chosen(Goal { ..goal, min_replicates: 2 }, findings) == (:plan, 1, 3)
+
+  // The budget would cover what the first design needs, but not its minimum.
+  expect chosen(Goal { ..goal, min_replicates: 2, budget: 119 }, findings) == (:nearest, 1, 2)
+}
+
+test "a minimum that was only lucky is no plan" {
+  goal = Goal { ..free, min_replicates: 2 }
+  expect chosen(goal, [finding((2, 1, 1), [(4, 4), (4, 4), (4, 2), (3, 3)])]) == (:plan, 0, 4)
+  expect chosen(goal, [finding((2, 1, 1), [(4, 4), (3, 3), (4, 2)])]) == (:nearest, 0, 2)
+}
+
 type Few = Int where 0 <= it <= 4
 
 // Goes through the owner's rules the slow way. Its prices are in quarters of a cent.
-fn plain_choice(findings: [Finding], quarters: [Few; 3], budget: Int) -> (Verdict, Int, Int) {
+fn plain_choice(
+  findings: [Finding],
+  quarters: [Few; 3],
+  budget: Int,
+  minimum: Int,
+) -> (Verdict, Int, Int) {
   var plans = List<(Int, Int, Int, Int, Int, Int)>()
   var others = List<(Int, Int, Int, Int, Int, Int, Int)>()
   for at, tried in findings {
     (flies, generations, reads) = (tried.population, tried.generations, tried.coverage)
     weakest = tried.selection.flags.map(flags => min(flags.by_marker[0], flags.by_marker[2]))
-    for lines in 1..=weakest.size {
+    for lines in minimum..=weakest.size {
       line = flies * generations * quarters[0] + 2 * (quarters[1] + reads * quarters[2])
       cents = (lines * line).ceil_div(4)
       if cents > budget { continue }
       others.push((-weakest[lines - 1], cents, generations, lines, flies, reads, at))
-      if weakest[lines - 1..].all(found => found >= 3) and (lines == 1 or weakest[lines - 2] < 3) {
+      if weakest[lines - 1..].all(found => found >= 3)
+          and (lines == minimum or weakest[lines - 2] < 3) {
         plans.push((cents, generations, lines, flies, reads, at))
       }
     }
   }
 
   if plans.min() is some(best) { return (:plan, best.5, best.2) }
-  best = others.min() else panic("the budget buys a line")
+  best = others.min() else panic("the budget buys the minimum")
   (:nearest, best.6, best.3)
 }
 
@@ -88,12 +114,16 @@ test "the choice is a plain model's" (counts: [[(Few, Few); 3]; 8], quarters: [F
     read: Price.units(2500 * quarters[2]),
   }
 
-  // These run from the cheapest line to more than any experiment costs.
-  lowest = (2 * quarters.sum()).ceil_div(4)
-  for cents in lowest..=43 {
-    expect chosen(Goal { ..free, prices, budget: Cost.units(cents) }, findings)
-      == plain_choice(findings, quarters, cents)
-  }
+  for minimum in 1..=3 {
+    goal = Goal { ..free, prices, min_replicates: minimum }
 
-  expect chosen(Goal { ..free, prices }, findings) == plain_choice(findings, quarters, 43)
+    // These run from the cheapest experiment that's allowed to more than any costs.
+    lowest = (minimum * 2 * quarters.sum()).ceil_div(4)
+    for cents in lowest..=43 {
+      expect chosen(Goal { ..goal, budget: Cost.units(cents) }, findings)
+        == plain_choice(findings, quarters, cents, minimum)
+    }
+
+    expect chosen(goal, findings) == plain_choice(findings, quarters, 43, minimum)
+  }
 }
