@@ -30,6 +30,10 @@ const usual_coverage = Choices { values: [80] }
 // up to two places, and none may cost over a trillion. A budget is from 0 to a trillion, with up to
 // two places. It needs a price, and has to buy at least one line.
 //
+// With --min-replicates, the plan and the nearest have at least that many lines, and a design that
+// needs fewer is priced at that many. It needs a price too. It can't be above --replicates, and a
+// budget has to buy that many lines of some design.
+//
 // An example of a plan:
 // drift founders.csv crossovers.csv --favor adh=0.1 --population 100,300 --generations 20,40 \
 // --coverage 20,80,320 --fly-cost 0.01 --pool-cost 20 --read-cost 1.5 --budget 5000
@@ -51,14 +55,19 @@ data Options {
   pool_cost: Price?,  // the price of preparing one pool
   read_cost: Price?,  // the price of one read per marker in one pool
   budget: Cost?,  // the most that a plan may cost (no limit by default)
+  min_replicates: Amount?,  // the fewest lines that a plan may have (1 by default)
   male_crossovers: Bool,  // let males recombine too, as fruit flies don't
   seed: Int = 1,  // the same seed gives the same report
   csv: Bool,  // print every marker's results as CSV, in place of the report
 }
   where not favor.is_empty(), "--favor is needed",
     population.values.all(size => size >= 2), "--population has to be at least 2, for both sexes",
-    budget is none or fly_cost is not none or pool_cost is not none or read_cost is not none,
-    "--budget needs --fly-cost, --pool-cost or --read-cost"
+    budget is none or (fly_cost else pool_cost else read_cost) is not none,
+    "--budget needs --fly-cost, --pool-cost or --read-cost",
+    min_replicates is none or (fly_cost else pool_cost else read_cost) is not none,
+    "--min-replicates needs --fly-cost, --pool-cost or --read-cost",
+    (min_replicates else 1) <= replicates,
+    "--min-replicates is above --replicates, the most lines that are tried"
 
 Options is cli.Cli {
   founders as "FOUNDERS",
@@ -180,17 +189,29 @@ fn choose_goal(options: Options, favored: [Favored]) -> Goal? {
     fail InputError { message: "{dearest.description()} would cost over a trillion" }
   }
 
+  goal = Goal {
+    targets,
+    prices,
+    budget: options.budget,
+    min_replicates: options.min_replicates else 1,
+  }
+
   cheapest = Experiment {
     population: options.population.smallest(),
     generations: options.generations.smallest(),
     coverage: options.coverage.smallest(),
-    replicates: 1,
+    replicates: goal.min_replicates,
   }
 
-  goal = Goal { targets, prices, budget: options.budget }
   lowest = prices.cost_of(cheapest) else panic("it costs no more than the dearest")
   if not goal.affords(lowest) {
-    fail InputError { message: "--budget buys no line of any design: the cheapest costs {lowest}" }
+    wanted = if goal.min_replicates == 1 {
+      "line of any design"
+    } else {
+      "design with --min-replicates {goal.min_replicates}"
+    }
+
+    fail InputError { message: "--budget buys no {wanted}: the cheapest costs {lowest}" }
   }
 
   goal
@@ -221,6 +242,11 @@ fn run(options: Options) -> Report {
     options.sets_goal(advice.goal, result.favored)
       and advice.goal.is_within_budget(advice.choice.offer, result.findings)
       and advice.goal.is_cheapest_that_works(advice.choice, result.findings, result.method)
+  }
+
+  // Nobody is told to run fewer lines than their minimum.
+  claim if succeeds and result.advice is some(advice) and options.min_replicates is some(minimum) {
+    advice.choice.offer.experiment.replicates >= minimum
   }
 
   // The recheck is of that choice, and it's told the seed that the studies had.
@@ -288,6 +314,7 @@ spec fn Options.sets_goal(self, goal: Goal, favored: [Favored]) -> Bool {
     and goal.prices.pool == (@pool_cost else 0)
     and goal.prices.read == (@read_cost else 0)
     and goal.budget == @budget
+    and goal.min_replicates == (@min_replicates else 1)
     and every marker: Size {
       goal.targets.has(marker)
         == favored.any(variant => variant.marker == marker and variant.advantage > 0.0)

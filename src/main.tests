@@ -100,8 +100,13 @@ test "a design's results don't depend on which others were asked for" with scena
 
 const several = "--population 12,30 --generations 4,8 --coverage 5,30"
 
-test "prices and a budget change no design's results" with scenarios {
-  priced = each("--fly-cost 0", "--read-cost 1 --budget 10")
+test "prices, a budget and a minimum change no design's results" with scenarios {
+  priced = each(
+    "--fly-cost 0",
+    "--read-cost 1 --budget 10",
+    "--pool-cost 1 --min-replicates 2",
+    "--read-cost 1 --budget 30 --min-replicates 3",
+  )
   with_tool(() => {
     (before, after) = ("{usual} {several}", "{usual} {several} {priced}")
     (_, some(details)) = run_command(before).stdout.cut_text("==") else panic("it has no details")
@@ -117,17 +122,24 @@ fn results_in(csv: Str) -> List<Text> {
 }
 
 type Budget = Int where 78 <= it <= 1000
+type Minimum = Int where 1 <= it <= 3
 
 test "I'm told to run what I can afford, and a plan is the cheapest that works" (
   seed: Int,
   power: Percent,
   budget: Budget,
+  minimum: Minimum,
 ) with scenarios {
   // At these prices, the cheapest line costs 78 and the dearest experiment 960.
   var command = "founders rates --favor other=1 --favor far=0 --favor gene=1 {quick} {several}"
   command += " --fly-cost 1 --pool-cost 10 --read-cost 1 --budget {budget}"
-  command += " --seed {seed} --power 0.{power.zero_pad(2)}"
+  command += " --seed {seed} --power 0.{power.zero_pad(2)} --min-replicates {minimum}"
   with_tool(() => {
+    if budget < 78 * minimum {
+      expect refusal(command).ends_with("the cheapest costs {78 * minimum}.00")
+      return
+    }
+
     csv = run_command("{command} --csv").stdout
     var working = List<Int>(), chosen = List<(Text, Text, Int, Bool)>()
     for row in csv.lines().filter(line => line.split(',').get(4) == "gene") {
@@ -143,15 +155,16 @@ test "I'm told to run what I can afford, and a plan is the cheapest that works" 
           .all(percent => percent >= power)
       })
 
-      if works and cost <= budget { working.push(cost) }
+      if works and cost <= budget and lines >= minimum { working.push(cost) }
       if cells[19].is_empty() { continue }
+      expect lines >= minimum
       var wording = "{lines.with_noun("replicate", "replicates")} of {flies} flies, "
       wording += "{generations} generations, {reads} reads, costing {cost}.00"
       chosen.push((cells[19], wording, cost, works))
     }
 
     [(verdict, wording, cost, works)] = chosen else panic("one experiment is chosen")
-    told = run_command(command).stdout.lines()[17]
+    told = run_command(command).stdout.lines()[17 + Int(minimum > 1)]
     expect cost <= budget
     if working.min() is some(lowest) {
       expect (verdict, cost, works) == ("plan", lowest, true)
@@ -392,6 +405,45 @@ test "a plan that can't be made is refused before any breeding" with scenarios {
   })
 }
 
+test "a minimum that can't be met is refused before any breeding" with scenarios {
+  priced = "{endless} --favor gene=1 --coverage 9,5 --read-cost 1"
+  with_tool(() => {
+    for tried in [
+      "--min-replicates 11",
+      "--replicates 2 --min-replicates 3",
+      "--min-replicates 1000000000",
+    ] {
+      expect refusal("{priced} {tried}")
+        == "drift: --min-replicates is above --replicates, the most lines that are tried (see --help)"
+    }
+
+    for budget in ["9.99", "29.99"] {
+      expect refusal("{priced} --min-replicates 3 --budget {budget}")
+        == "drift: --budget buys no design with --min-replicates 3: the cheapest costs 30.00"
+    }
+  })
+}
+
+test "a bad minimum, or one with no price, is refused before any breeding" with scenarios {
+  command = "{endless} --favor gene=1"
+  with_tool(() => {
+    for minimum in ["0", "-1", "1000000001"] {
+      expect refusal("{command} --pool-cost 1 --min-replicates {minimum}")
+        == "drift: --min-replicates must be 1 to 1000000000 (see --help)"
+    }
+
+    for minimum in ["2.5", "1,000", "few"] {
+      expect refusal("{command} --pool-cost 1 --min-replicates {minimum}")
+        == "drift: --min-replicates has to be an integer (see --help)"
+    }
+
+    for minimum in [1, 3] {
+      expect refusal("{command} --min-replicates {minimum}")
+        == "drift: --min-replicates needs --fly-cost, --pool-cost or --read-cost (see --help)"
+    }
+  })
+}
+
 test "a mistake in a file is refused, with the file's name" with scenarios {
   options = "--favor gene=0.1 --population 9 --generations 2"
   with_tool(() => {
@@ -482,4 +534,40 @@ test "a budget that buys no line is refused, with the lowest cost" with scenario
     expect run_command("{usual} {designs} {case_prices} --budget 115").stdout.lines()[11]
       == "No plan. Nearest: 1 replicate of 30 flies, 10 generations, 20 reads, costing 115.00"
   })
+}
+
+test "a plan that's raised to the minimum has that many lines' cost and rates" with scenarios {
+  design = "--population 60 --generations 10 --coverage 60 --replicates 4"
+  prices = "--fly-cost 0.010001 --pool-cost 0.1 --read-cost 0.07"
+  check_case("--favor adh=0.4 {design} {prices} --min-replicates 3", "minimum_raises.txt")
+}
+
+test "a minimum changes no variant's own column, and no design's dash" with scenarios {
+  designs = "--population 16,30,200 --generations 10 --coverage 40 --replicates 5"
+  prices = "--fly-cost 0.0001 --pool-cost 20 --budget 5000"
+  check_case(
+    "--favor adh=0.6 --favor hsp=0.5 {designs} {prices} --min-replicates 4",
+    "minimum_two_targets.txt",
+  )
+}
+
+test "a design that needs more than the minimum keeps what it needs" with scenarios {
+  design = "--population 60 --generations 10 --coverage 50 --replicates 4"
+  check_case("--favor adh=0.3 {design} {case_prices} --min-replicates 2", "minimum_below_need.txt")
+}
+
+test "the nearest keeps to the minimum too" with scenarios {
+  design = "--population 20 --generations 3 --coverage 10 --replicates 4"
+  check_case("--favor adh=0.02 {design} {case_prices} --min-replicates 3", "minimum_nearest.txt")
+}
+
+const strong_case = "--favor adh=0.5 --population 120 --generations 10 --coverage 60 {case_prices}"
+
+test "the CSV has every number of lines, and marks the plan at the minimum" with scenarios {
+  check_case("{strong_case} --replicates 3 --min-replicates 3 --csv", "minimum.csv")
+}
+
+test "a minimum of 1 is the same as none" with scenarios {
+  minimum = each("--min-replicates 1", "")
+  check_case("{strong_case} --replicates 2 {minimum}", "minimum_of_one.txt")
 }

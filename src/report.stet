@@ -76,6 +76,10 @@ fn Report.introduction(self) -> Text {
     text += "advantage {variant.advantage}, dominance {variant.dominance}\n"
   }
 
+  if @advice is some(advice) and advice.goal.min_replicates > 1 {
+    text += "Minimum: {advice.goal.min_replicates.with_noun("replicate", "replicates")}\n"
+  }
+
   text
 }
 
