@@ -39,7 +39,7 @@ pub data Outcome {
   // Each line's true counts.
   lines: List<Census> = [],
   // `scores[depth][n]` has each marker's score from the first n + 1 lines.
-  scores: List<List<List<Score>>>,
+  scores: List<List<List<Score>>> = [],
 }
 
 pub type Trial {
@@ -94,6 +94,9 @@ pub fn run_trial(design: Design, id: TrialId) -> Trial {
 
   claim before sequence(_, coverage, _) { design.coverages.has(coverage) }
 
+  // Each depth's scores are from reads that were drawn at its own coverage.
+  claim every depth, coverage in design.coverages { result.was_sequenced_at(depth, coverage) }
+
   // Comparing generations or coverages breeds no extra lines.
   claim breed_line.calls.size == design.replicates
 
@@ -104,27 +107,15 @@ pub fn run_trial(design: Design, id: TrialId) -> Trial {
 
   favored = if id.purpose == :selection { design.favored[..] } else { design.favored[..0] }
   generations: List<Int> = [0] + design.generations.map(generation => Int(generation))
-  empty = Outcome { scores: design.coverages.map(_ => List<List<Score>>()) }
-  var trial = Trial { id, founded: [], stages: design.generations.map(_ => empty) }
-  var evidence = design.generations.map(_ => {
-    design.coverages.map(_ => design.stock.genome.markers.map(_ => Evidence {}))
-  })
-
+  var trial = Trial { id, founded: [], stages: design.generations.map(_ => Outcome {}) }
   var line_seeds = random.stream(design.seed, id.stream())
-  for _ in 0..design.replicates {
+  seeds = List.filled_by(design.replicates, _ => line_seeds.next())
+  for seed in seeds {
     // The lines so far have sound counts, and `breed_line` vouches for each new one.
     invariant trial.has_sound_counts(design.population)
 
-    // Breeding and each generation's reads have their own streams, which start again for each
-    // coverage, so that an outcome doesn't depend on which other stages or depths were asked for.
-    seed = line_seeds.next()
     var breeding = random.stream(seed, -1)
     censuses = breed_line(design.stock, favored, design.population, generations, edit breeding)
-    reads = design.coverages.map(coverage => List.filled_by(generations.size, at => {
-      var sequencing = random.stream(seed, generations[at])
-      sequence(censuses[at], coverage, edit sequencing)
-    }))
-
     trial.founded.push(censuses[0])
     spec before = trial.stages
     for stage, edit outcome in trial.stages {
@@ -133,21 +124,77 @@ pub fn run_trial(design: Design, id: TrialId) -> Trial {
           == if at < stage { before[at].lines + [censuses[at + 1]] } else { before[at].lines }
       }
 
-      for depth, edit scores in outcome.scores {
-        for marker, edit so_far in evidence[stage][depth] {
-          so_far.add(
-            reads[depth][0][marker],
-            reads[depth][stage + 1][marker],
-            design.coverages[depth],
-          )
-        }
-
-        scores.push(evidence[stage][depth].map(so_far => so_far.score()))
-      }
-
       outcome.lines.push(censuses[stage + 1])
     }
   }
 
+  spec bred = trial.stages
+  for depth, coverage in design.coverages {
+    invariant trial.stages.size == bred.size
+    invariant every stage, outcome in trial.stages { outcome.lines == bred[stage].lines }
+    invariant every outcome in trial.stages { outcome.scores.size == depth }
+    invariant every done in 0..depth { trial.was_sequenced_at(done, design.coverages[done]) }
+
+    trial.add_depth(trial.score_lines(design, seeds, coverage))
+  }
+
   trial
+}
+
+fn Trial.add_depth(edit self, take by_stage: List<List<List<Score>>>) {
+  require by_stage.size == @stages.size
+  claim @id == old @id and @founded == old @founded and @stages.size == (old @stages).size
+  claim every stage, outcome in @stages {
+    outcome.lines == (old @stages)[stage].lines
+      and outcome.scores == (old @stages)[stage].scores + [(old by_stage)[stage]]
+  }
+
+  for stage, scores in take by_stage { @stages[stage].scores.push(scores) }
+}
+
+// Whether the scores at this depth are the ones that came of sequencing with this coverage.
+spec fn Trial.was_sequenced_at(self, depth: Int, coverage: Amount) -> Bool {
+  any Trial.score_lines(_, _, _, drawn) returned by_stage {
+    drawn == coverage and by_stage.size == @stages.size and every stage, outcome in @stages {
+      0 <= depth < outcome.scores.size and outcome.scores[depth] == by_stage[stage]
+    }
+  }
+}
+
+// Sequences every line with one coverage. `result[stage][n]` has each marker's score from the first
+// n + 1 lines.
+fn Trial.score_lines(
+  self,
+  design: Design,
+  seeds: [u64],
+  coverage: Amount,
+) -> List<List<List<Score>>> {
+  claim result.size == @stages.size
+
+  // Every read is drawn at this coverage, and scored as one of that many.
+  claim before sequence(_, drawn, _) { drawn == coverage }
+  claim before Evidence.add(_, _, _, scored) { scored == coverage }
+
+  var by_stage = @stages.map(_ => List<List<Score>>())
+  var evidence = @stages.map(_ => design.stock.genome.markers.map(_ => Evidence {}))
+  for line, seed in seeds {
+    before = read_pool(@founded[line], coverage, seed, 0)
+    for stage, edit scores in by_stage {
+      after = read_pool(@stages[stage].lines[line], coverage, seed, design.generations[stage])
+      for marker, edit so_far in evidence[stage] {
+        so_far.add(before[marker], after[marker], coverage)
+      }
+
+      scores.push(evidence[stage].map(so_far => so_far.score()))
+    }
+  }
+
+  by_stage
+}
+
+// Breeding and each generation's reads have their own streams, which start again for each coverage,
+// so that an outcome doesn't depend on which other stages or depths were asked for.
+fn read_pool(census: Census, coverage: Amount, line_seed: u64, generation: Int) -> List<Int> {
+  var sequencing = random.stream(line_seed, generation)
+  sequence(census, coverage, edit sequencing)
 }
