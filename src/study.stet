@@ -65,6 +65,11 @@ pub fn run_study(design: Design, method: Method) -> List<Finding> {
     identical(judged, design) and trials == method.judged_trials
   }
 
+  // A finding has the tallies of the depth whose coverage it names.
+  claim every judge_trials(_, _, purpose, _) returned tallies {
+    every finding in result { finding.has_own_tally(design, purpose, tallies) }
+  }
+
   thresholds = calibrate(design, method.calibration_trials, method.false_alarms)
   selection = judge_trials(design, thresholds, :selection, method.judged_trials)
   control = judge_trials(design, thresholds, :control, method.judged_trials)
@@ -83,6 +88,24 @@ pub fn run_study(design: Design, method: Method) -> List<Finding> {
   }
 
   findings
+}
+
+spec fn Finding.has_own_tally(
+  self,
+  design: Design,
+  purpose: Purpose,
+  tallies: [List<Tally>],
+) -> Bool {
+  tally = if purpose == :selection { @selection } else { @control }
+  any stage, generations in design.generations {
+    any depth, coverage in design.coverages {
+      @generations == generations
+        and @coverage == coverage
+        and stage < tallies.size
+        and depth < tallies[stage].size
+        and tally == tallies[stage][depth]
+    }
+  }
 }
 
 // Tries one experiment afresh, with the stock and advantages of the design that it was chosen from.
