@@ -74,6 +74,7 @@ fn Goal.cheapest(self, findings: [Finding], method: Method) -> Offer? {
 
   var best: Offer? = none
   for at, finding in findings {
+    // The best so far could be the plan, and no earlier design has anything cheaper.
     invariant if best is some(so_far) { @could_be_plan(so_far, findings, method) }
     invariant every earlier in findings[..at] { @has_nothing_cheaper(earlier, method, best) }
 

@@ -128,12 +128,10 @@ pub fn run_trial(design: Design, id: TrialId) -> Trial {
     }
   }
 
-  spec bred = trial.stages
   for depth, coverage in design.coverages {
-    invariant trial.stages.size == bred.size
-    invariant every stage, outcome in trial.stages { outcome.lines == bred[stage].lines }
-    invariant every outcome in trial.stages { outcome.scores.size == depth }
+    // Each earlier coverage has its scores in its own place, so this one's go at `depth`.
     invariant every done in 0..depth { trial.was_sequenced_at(done, design.coverages[done]) }
+    invariant every outcome in trial.stages { outcome.scores.size == depth }
 
     trial.add_depth(trial.score_lines(design, seeds, coverage))
   }
