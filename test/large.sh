@@ -39,6 +39,12 @@ expect_between m100 end 0.95 1
 grep -qx 'Plan: 1 replicate of 500 flies, 30 generations, 80 reads, costing 15162000000.00' report ||
   { head -n 12 report; exit 1; }
 
+# One line would do, but the minimum asks for all three.
+"$PROGRAM" founders.csv crossovers.csv --favor m100=0.5 --population 500 --generations 30 \
+  --replicates 3 --trials 8 --neutral-trials 19 --fly-cost 1000000 --min-replicates 3 > report
+grep -qx 'Plan: 3 replicates of 500 flies, 30 generations, 80 reads, costing 45000000000.00' report ||
+  { head -n 12 report; exit 1; }
+
 # So many flies hardly drift. From a half, an advantage of 1 gives 0.5833 and then 0.6601.
 printf 'marker,chromosome,position,A,B\ngene,2,1000,1,0\nother,3,1000,0,1\n' > founders.csv
 "$PROGRAM" founders.csv crossovers.csv --favor gene=1 --population 1000000 --generations 2 \
