@@ -69,3 +69,52 @@ The first six are how README.md or NOTES.md says the program works, but they cou
 
 The two open questions in NOTES.md behave as it says. Each is a refusal that names the option, so
 neither can mislead.
+
+## 2027-01-08, a second look, at ce92556
+
+I found no new bug. The code hasn't changed, so bug 1 and the nine points above still stand.
+
+### What I tried
+- 1,146 random pairs of files, with shuffled rows, shared positions, rates of 0 and odd names. The
+  roles, neighbors and centimorgans agreed with an exact map. The replicates needed, rates,
+  intervals, losses and markers carried along agreed with what I worked out from the CSV.
+- Hitchhiking at each of 131 markers against two-locus theory, with the favored variant and a
+  chromosome's start on each side of the 64th and 128th. Frequencies agreed to 0.4 of a point.
+- Lines of 2, 3 and 5 flies with a recessive advantage of 1000, against a separate simulation. Over
+  400,000 trials, detections and losses agreed to about 0.2 of a point.
+- Whether the recheck could reuse a line: 12 seeds, most of them neighbors, with 30,000 trials of 10
+  lines each, never gave two lines the same seed.
+- Options before and between the files, odd paths, a closed output, and signals during a run.
+- A map of 960,000 rates, 100 numbers of generations, a million small trials, and a CSV of 4 million
+  rows, each in under 15 s. The README's three-minute run took 84 s.
+
+### For the owner to decide
+Points 10 to 15 are gaps that README.md or NOTES.md names, and that could hurt a user.
+
+10. **Should the flies that are paid for differ from the flies that breed?** The README advises a
+    cautious size, since real lines drift as if they were smaller. But that size is priced too. On
+    the example, `--favor c2m14=0.1 --population 200 --generations 20 --fly-cost 0.01 --pool-cost
+    20` plans 8 lines for 640. If those stand for cages of 1,000, the real bill is 1,920.
+11. **Should a chromosome named X bring a warning?** Take one marker on X, with variant 1 in one of
+    eight founders, and `--favor g=0.1:0 --population 200 --generations 20`. The answer is "over
+    10", and 10 lines detect it 24% of the time. In a separate simulation, where a male has one X
+    and gets the whole advantage from it, 8 lines were enough, and 10 gave 90%.
+12. **Should the founders be mixed first?** A plan can rest on their not being. Take two founders,
+    the rows `g,2,1000,1,0` and `far,3,1000,1,0`, and the example's rates. With `--favor g=1 --favor
+    far=0.000001 --population 1000 --generations 10 --pool-cost 20`, a plan of 3 lines detects `far`
+    84.5% of the time, all of it owed to `g` on another chromosome.
+13. **Should "Lost" leave out lines that never had the variant?** With it in one of 205 founders,
+    `--favor g=1000000:1 --population 100 --generations 1` shows 37.1% lost. That's the share of
+    lines that were founded without it, which a lab could avoid by using every founder.
+14. **Should a repeated list option add up, or be refused?** On the example, with `--favor c2m14=0.1
+    --generations 20 --pool-cost 20`, `--population 300 --population 100` drops 300 with no warning
+    and says "No plan". `--population 300,100` finds one.
+15. **Which ten markers should be listed as carried along, when many tie?** Today it's the first ten
+    by chromosome and position. On bug 1's panel, with `--favor m500=0.2 --favor m4500=0.2
+    --population 300 --generations 40`, 1,535 tie at 100%. The ten shown are at the chromosome's
+    tip, about 14 cM from `m500`. None is a neighbor of `m4500`, which has 852 of the ties.
+16. **The README's guide to memory leaves out the founders too** (see 8). A million markers, with 20
+    flies and one replicate, took 0.8 GB with 8 founders, and 11 GB with 205, from a 430 MB file.
+17. **Should an interval have a decimal place, as its rate does?** With more trials, rounding can
+    leave the rate outside it. On the example, `--favor c2m14=0.1 --favor c3m40=0.001 --population
+    300 --generations 40 --trials 2000` shows "99.9% (100-100)" and "0.1% (0-0)" for 5 lines.
