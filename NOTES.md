@@ -1,11 +1,7 @@
 # Notes
 
 ## Open questions about the spec
-- Should a `--min-replicates` above `--replicates` raise it? For now it's refused, even if
-  `--replicates` was left at 10. That many lines would have no rates to show, and breeding more would
-  change a design's own results (rule 9), such as its replicates needed and its lost variants.
-- What should happen if the budget buys one line, but not the minimum, of any design? For now it's
-  refused, as a budget that buys no line is, since anything named would break rule 7 or rule 11.
+None.
 
 ## Rules that must always hold
 1. The variant counts at each marker total exactly twice the population.
@@ -63,6 +59,8 @@
   "500 or 1,000 reads". Flies, costs, tables and the CSV don't.
 - A cost is rounded up once, for the whole experiment, so two lines may cost less than twice one.
 - If a design costs over a trillion and the budget is also too small, the refusal is for the first.
+- A `--min-replicates` above `--replicates` is refused, even if `--replicates` was left at 10.
+- A budget that doesn't buy the minimum of any design is refused, even if it buys one line.
 - `--min-replicates 1` changes no answer, but like any other minimum it's refused without a price.
 - Only `--favor` adds up when it's repeated. For any other option, the last value counts.
 - Counts on the command line go up to a billion. Memory and time run out well before that.
