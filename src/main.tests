@@ -475,18 +475,13 @@ const case_founders = """
 const case_rates = "chromosome,start,cm_per_mb\n2,0,3\n3,0,2\n4,0,0\n"
 const golden = embed "golden/"
 
-fn check_case(options: Str, output_file: Str, markers: Str = case_founders) {
+fn check_case(options: Str, output_file: Str, markers: Str = case_founders, map: Str = case_rates) {
   (_, expected) = golden.first_where(file => file.0 == output_file) else panic("it's in golden/")
-  scenarios.run(
-    main,
-    autostart: false,
-    files: [("founders", markers), ("rates", case_rates)],
-    () => {
-      result = run_command("founders rates --trials 40 --neutral-trials 99 {options}")
-      expect (result.exit_code, result.stderr) == (0, "")
-      expect result.stdout == expected.utf8_lossy()
-    },
-  )
+  scenarios.run(main, autostart: false, files: [("founders", markers), ("rates", map)], () => {
+    result = run_command("founders rates --trials 40 --neutral-trials 99 {options}")
+    expect (result.exit_code, result.stderr) == (0, "")
+    expect result.stdout == expected.utf8_lossy()
+  })
 }
 
 test "several coverages are compared, each with its own thresholds" with scenarios {
@@ -570,4 +565,34 @@ test "the CSV has every number of lines, and marks the plan at the minimum" with
 test "a minimum of 1 is the same as none" with scenarios {
   minimum = each("--min-replicates 1", "")
   check_case("{strong_case} --replicates 2 {minimum}", "minimum_of_one.txt")
+}
+
+// The second founder's variants are all dragged down as `strong` rises.
+const rivals = """
+  marker,chromosome,position,l1,l2
+  strong,2,1000000,1,0
+  weak,2,1100000,0,1
+  idle,2,1200000,0,1
+  plain,2,1300000,0,1
+  """
+
+const rival_rates = "chromosome,start,cm_per_mb\n2,0,3.2\n"
+const rival_case = "--favor strong=0.3 --favor weak=0.01 --population 300 --generations 40"
+
+test "there's no plan for a target that falls" with scenarios {
+  check_case(
+    "{rival_case} --replicates 2 --pool-cost 20",
+    "falling_target.txt",
+    rivals.lines()[..3].join("\n"),
+    rival_rates,
+  )
+}
+
+test "the CSV flags a marker that falls, unless it's a target" with scenarios {
+  check_case(
+    "{rival_case} --favor idle=0 --replicates 2 --csv",
+    "falling_target.csv",
+    rivals,
+    rival_rates,
+  )
 }
