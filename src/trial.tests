@@ -1,4 +1,5 @@
 import ./samples { fits_chance, small_design, stock_of }
+import ./study { Method, run_study }
 
 fn first_trial(design: Design, purpose: Purpose) -> Trial {
   run_trial(design, TrialId { purpose, number: 0 })
@@ -124,4 +125,70 @@ test "the reads are drawn independently of the founders that a line was given" {
   lost = one_read_trials().filter(trial => copies(trial)[0] == 1 and copies(trial)[2] == 0)
   expect lost.size > 600
   expect fits_chance(lost.count(trial => reads_differ(trial, 1)), lost.size, 0.25)
+}
+
+// Sequences a trial's lines again, and returns each one's reads at the start and at this stage.
+fn reads_of(
+  design: Design,
+  trial: Trial,
+  stage: Size,
+  coverage: Amount,
+) -> List<(List<Int>, List<Int>)> {
+  var seeds = random.stream(design.seed, trial.id.stream())
+  List.filled_by(design.replicates, line => {
+    seed = seeds.next()
+    end = trial.stages[stage].lines[line]
+    (
+      read_pool(trial.founded[line], coverage, seed, 0),
+      read_pool(end, coverage, seed, design.generations[stage]),
+    )
+  })
+}
+
+table Strength | advantage: F64 {
+  neutral      | 0.0
+  slight       | 0.000001
+  strong       | 3.0
+}
+
+test "a high score flags a target just if its reads rose, and any other marker either way" (
+  seed: Int,
+  strengths: [Strength; 3],
+) {
+  // The founders pit the markers against each other. Few flies and reads and a low threshold give
+  // many high scores of each sign, where the lines disagree or the reads belie the true counts.
+  design = Design {
+    stock: stock_of(List.filled(4, ("2", 0.0)), ["1010", "0101", "0110"]),
+    favored: [3, 2, 1].map(marker => Favored {
+      marker,
+      advantage: strengths[marker - 1].advantage,
+      dominance: 0.5,
+    }),
+    population: 6,
+    generations: [1, 4],
+    replicates: 3,
+    coverages: [4, 150],
+    seed,
+  }
+
+  method = Method { calibration_trials: 9, judged_trials: 12, false_alarms: 0.9, power: 0.5 }
+  for purpose in [Purpose.selection, :control] {
+    trials = List.filled_by(12, number => run_trial(design, TrialId { purpose, number }))
+    for index, finding in run_study(design, method) {
+      reads = trials.map(trial => reads_of(design, trial, index / 2, finding.coverage))
+      tally = if purpose == :selection { finding.selection } else { finding.control }
+      for at, flags in tally.flags {
+        for marker, flagged in flags.by_marker {
+          must_rise = purpose == :selection and marker > 0 and strengths[marker - 1] != :neutral
+          expect flagged == reads.count(lines => {
+            pairs = lines[..at + 1].map(((start, end)) => (start[marker], end[marker]))
+            var evidence = Evidence {}
+            for (start, end) in pairs { evidence.add(start, end, finding.coverage) }
+            rose = pairs.sum(pair => pair.1) > pairs.sum(pair => pair.0)
+            evidence.score() > finding.thresholds[at] and (rose or not must_rise)
+          })
+        }
+      }
+    }
+  }
 }
