@@ -20,6 +20,7 @@ None.
    prices, budget or minimum I give.
 10. The recheck shares no trial with those that made the choice, and never changes the choice.
 11. I'm never told to run fewer lines than my minimum, whether it's a plan or the nearest.
+12. A target never counts as detected in a trial where its reads didn't rise.
 
 ## Other rules that a user would notice
 - Founders aren't mixed before the experiment starts: a founding fly has two founders' whole sets of
@@ -34,8 +35,7 @@ None.
 - A line with an odd number of flies has one more female than males.
 - Start, End, Fixed and Lost are about variant 1, and are true values and not estimates from reads.
   They're over all the lines that were bred, so they don't change with the replicates in a CSV row.
-- A marker is flagged for a change in either direction. A score that equals the threshold isn't
-  flagged. Scores are rounded to two places.
+- A score that equals the threshold isn't flagged. Scores are rounded to two places.
 - The replicates needed go by the measured rate, and not by its interval. They have no safety
   margin, so they vary with the seed. A number that reached the power doesn't count if a larger one
   fell short. Such a number can't be a plan, but it can be the nearest.

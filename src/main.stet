@@ -6,10 +6,10 @@ import ./advantages { parse_favored }
 import ./costs { Cost, Experiment, Price, Prices }
 import ./export { write_csv }
 import ./inputs { InputError, make_stock, parse_founders, parse_rates }
-import ./plan { Goal, targets_among }
+import ./plan { Goal }
 import ./population { Stock }
 import ./report { Advice, Report }
-import ./selection { Favored }
+import ./selection { Favored, targets_among }
 import ./study { Finding, Method, recheck, run_study }
 import ./thresholds { Share, fewest_trials }
 import ./trial { Amount, Design }
@@ -18,6 +18,9 @@ const usual_coverage = Choices { values: [80] }
 
 // Simulates a breeding experiment, and reports how many replicate lines it needs to tell a favored
 // variant from chance. Each design is a size, a number of generations and a coverage.
+//
+// A variant whose advantage is above 0 is only detected if its score is above the threshold and its
+// reads rose. Thresholds, controls and all other markers count a change in either direction.
 //
 // Any price asks for a plan: the cheapest design, at its replicates needed, that's within the
 // budget and detects every variant whose advantage is above 0. If there's none, the nearest is

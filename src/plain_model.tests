@@ -84,8 +84,9 @@ fn plain_trial(edit rng: Rng) -> List<[F64; 3]> {
     }
 
     ones = histories.map(history => history.1.sum(fly => fly.copies(marker)))
+    is_unrisen_target = marker == 0 and excess <= 0.0
     [
-      if variance == 0.0 { 0.0 } else { excess * excess / variance },
+      if variance == 0.0 or is_unrisen_target { 0.0 } else { excess * excess / variance },
       F64(ones.sum()),
       F64(ones.count(n => n == 0)),
     ]

@@ -1,6 +1,5 @@
 // Chooses the experiment that a lab should pay for.
 import ./costs { Cost, Experiment, Prices }
-import ./selection { Favored }
 import ./study { Finding, Flags, Method }
 import ./trial { Amount }
 
@@ -22,15 +21,6 @@ pub type Verdict =
   | nearest  // is the best that the budget buys, when that's no plan
 
 pub data Choice { verdict: Verdict, offer: Offer }
-
-pub fn targets_among(favored: [Favored]) -> List<Size> {
-  claim every marker: Size {
-    result.has(marker)
-      == favored.any(variant => variant.marker == marker and variant.advantage > 0.0)
-  }
-
-  favored.filter(variant => variant.advantage > 0.0).map(variant => variant.marker)
-}
 
 pub fn Goal.cost(self, finding: Finding, replicates: Amount) -> Cost {
   @prices.cost_of(finding.experiment(replicates))

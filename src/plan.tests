@@ -23,16 +23,6 @@ fn chosen(goal: Goal, findings: [Finding]) -> (Verdict, Int, Int) {
   (choice.verdict, choice.offer.finding, choice.offer.experiment.replicates)
 }
 
-test "the targets are the variants with an advantage, in the order given" {
-  favored = [(4, 0.1), (2, 0.0), (1, 1e-300)].map(((marker, advantage)) => Favored {
-    marker,
-    advantage,
-    dominance: 0.5,
-  })
-
-  expect targets_among(favored) == [4, 1]
-}
-
 test "ties go to fewer generations, then replicates, then flies, then reads" {
   (one, two) = ([(4, 4), (4, 4)], [(4, 0), (4, 4)])
   expect chosen(free, [finding((2, 9, 1), one), finding((9, 8, 9), two)]) == (:plan, 1, 2)

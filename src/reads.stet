@@ -7,7 +7,7 @@ pub type Coverage = Int where 1 <= it <= 1_000_000_000
 
 // A Cochran-Mantel-Haenszel statistic. It's exact to its last place, so a report shows the very
 // threshold that was used.
-pub type Score = Decimal(2)
+pub type Score = Decimal(2) where it >= 0
 
 // Returns how many of each marker's reads show variant 1. Each read is of a random haplotype.
 pub fn sequence(census: Census, coverage: Coverage, edit rng: Rng) -> List<Int> {
@@ -30,7 +30,10 @@ pub fn sequence(census: Census, coverage: Coverage, edit rng: Rng) -> List<Int> 
 
 // What some replicate lines together say about one marker. Each line is a 2 by 2 table of variant
 // against generation, and these are the sums that the Cochran-Mantel-Haenszel test takes of them.
-pub data Evidence { excess: F64 = 0.0, variance: F64 = 0.0 }
+pub data Evidence {
+  gain: Int = 0,  // how many more reads showed variant 1 after breeding than before
+  variance: F64 = 0.0,
+}
 
 // Adds a line that had this many reads of variant 1 before and after breeding.
 pub fn Evidence.add(edit self, before: Int, after: Int, coverage: Coverage) {
@@ -38,14 +41,26 @@ pub fn Evidence.add(edit self, before: Int, after: Int, coverage: Coverage) {
 
   // Both samples have the same number of reads, which simplifies the usual formulas.
   (ones, total) = (before + after, 2 * coverage)
-  @excess += F64(after - before) / 2.0
+  @gain += after - before
   @variance += F64(ones * (total - ones)) / F64(4 * (total - 1))
 }
 
 // The score is high when the lines moved the same way, and 0 if no line showed both variants.
 pub fn Evidence.score(self) -> Score {
   if @variance == 0.0 { return 0 }
-  hundredths = (100.0 * @excess * @excess / @variance).round().to_int()
+  excess = F64(@gain) / 2.0
+  hundredths = (100.0 * excess * excess / @variance).round().to_int()
     else panic("a score is at most the number of reads that were drawn")
   Score.units(hundredths)
+}
+
+// Returns each marker's score. A target's is 0 unless its reads rose, so that it can't be above any
+// threshold.
+pub fn score_markers(evidence: [Evidence], targets: [Size]) -> List<Score> {
+  var scores = evidence.map(so_far => so_far.score())
+  for target in targets {
+    if evidence[target].gain <= 0 { scores[target] = 0 }
+  }
+
+  scores
 }

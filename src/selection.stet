@@ -15,6 +15,16 @@ pub fn Favored.fitness(self, copies: Int) -> F64 {
   }
 }
 
+// The targets are the markers whose advantage is above 0.
+pub fn targets_among(favored: [Favored]) -> List<Size> {
+  claim every marker: Size {
+    result.has(marker)
+      == favored.any(variant => variant.marker == marker and variant.advantage > 0.0)
+  }
+
+  favored.filter(variant => variant.advantage > 0.0).map(variant => variant.marker)
+}
+
 // Rejection is the fastest way to draw a parent when fitnesses are close, and then it takes little
 // more than one try. If a few flies are far fitter than the rest, it could take one for each fly.
 const most_rejections = 32

@@ -53,3 +53,13 @@ test "parents are drawn in proportion when a few are far fitter than the rest" {
 
   expect fits_chance(draws[1..400].sum(), 10_000, 399.0 / 4000.0)
 }
+
+test "the targets are the variants with an advantage, in the order given" {
+  favored = [(4, 0.1), (2, 0.0), (1, 1e-300)].map(((marker, advantage)) => Favored {
+    marker,
+    advantage,
+    dominance: 0.5,
+  })
+
+  expect targets_among(favored) == [4, 1]
+}

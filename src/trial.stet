@@ -2,8 +2,8 @@
 import random
 import ./line { Census, breed_line, keeps_losses }
 import ./population { PopulationSize, Stock }
-import ./reads { Evidence, Score, sequence }
-import ./selection { Favored }
+import ./reads { Evidence, Score, score_markers, sequence }
+import ./selection { Favored, targets_among }
 
 pub type Amount = Int where 1 <= it <= 1_000_000_000
 
@@ -38,7 +38,8 @@ pub proof fn trials_are_separate(a: TrialId, b: TrialId) {
 pub data Outcome {
   // Each line's true counts.
   lines: List<Census> = [],
-  // `scores[depth][n]` has each marker's score from the first n + 1 lines.
+  // `scores[depth][n]` has each marker's score from the first n + 1 lines. In a trial with the
+  // advantages, a target's is 0 unless its reads rose in those lines.
   scores: List<List<List<Score>>> = [],
 }
 
@@ -128,12 +129,13 @@ pub fn run_trial(design: Design, id: TrialId) -> Trial {
     }
   }
 
+  targets = targets_among(favored)
   for depth, coverage in design.coverages {
     // Each earlier coverage has its scores in its own place, so this one's go at `depth`.
     invariant every done in 0..depth { trial.was_sequenced_at(done, design.coverages[done]) }
     invariant every outcome in trial.stages { outcome.scores.size == depth }
 
-    trial.add_depth(trial.score_lines(design, seeds, coverage))
+    trial.add_depth(trial.score_lines(design, seeds, coverage, targets))
   }
 
   trial
@@ -152,7 +154,7 @@ fn Trial.add_depth(edit self, take by_stage: List<List<List<Score>>>) {
 
 // Whether the scores at this depth are the ones that came of sequencing with this coverage.
 spec fn Trial.was_sequenced_at(self, depth: Int, coverage: Amount) -> Bool {
-  any Trial.score_lines(_, _, _, drawn) returned by_stage {
+  any Trial.score_lines(_, _, _, drawn, _) returned by_stage {
     drawn == coverage and by_stage.size == @stages.size and every stage, outcome in @stages {
       0 <= depth < outcome.scores.size and outcome.scores[depth] == by_stage[stage]
     }
@@ -166,6 +168,7 @@ fn Trial.score_lines(
   design: Design,
   seeds: [u64],
   coverage: Amount,
+  targets: [Size],
 ) -> List<List<List<Score>>> {
   claim result.size == @stages.size
 
@@ -183,7 +186,7 @@ fn Trial.score_lines(
         so_far.add(before[marker], after[marker], coverage)
       }
 
-      scores.push(evidence[stage].map(so_far => so_far.score()))
+      scores.push(score_markers(evidence[stage], targets))
     }
   }
 
