@@ -53,14 +53,3 @@ pub fn Evidence.score(self) -> Score {
     else panic("a score is at most the number of reads that were drawn")
   Score.units(hundredths)
 }
-
-// Returns each marker's score. A target's is 0 unless its reads rose, so that it can't be above any
-// threshold.
-pub fn score_markers(evidence: [Evidence], targets: [Size]) -> List<Score> {
-  var scores = evidence.map(so_far => so_far.score())
-  for target in targets {
-    if evidence[target].gain <= 0 { scores[target] = 0 }
-  }
-
-  scores
-}

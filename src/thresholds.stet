@@ -99,6 +99,11 @@ pub fn Thresholds.judge(self, trial: Trial, stage: Size, depth: Size, lines: Int
     result[marker] == (score > @at(stage, depth, lines))
   }
 
+  // A score of 0, which is what a target has if it didn't rise, is never flagged.
+  claim every marker, score in trial.stages[stage].scores[depth][lines - 1] {
+    if score == 0 { not result[marker] }
+  }
+
   // A trial raises an alarm just when its peak beats the threshold, which was picked from peaks.
   claim every peak: Score {
     if is_peak(peak, trial.stages[stage].scores[depth][lines - 1]) {

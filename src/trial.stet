@@ -2,7 +2,8 @@
 import random
 import ./line { Census, breed_line, keeps_losses }
 import ./population { PopulationSize, Stock }
-import ./reads { Evidence, Score, score_markers, sequence }
+import ./reads { Evidence, Score, sequence }
+import ./scoresheet { Scoresheet }
 import ./selection { Favored, targets_among }
 
 pub type Amount = Int where 1 <= it <= 1_000_000_000
@@ -85,6 +86,15 @@ pub fn run_trial(design: Design, id: TrialId) -> Trial {
       identical(favored, design.favored[..])
     } else {
       favored.is_empty()
+    }
+  }
+
+  // A marker has to rise just if it has an advantage in this trial.
+  claim before Scoresheet.new(_, must_rise) {
+    every marker: Size {
+      must_rise.has(marker)
+        == (id.purpose == :selection
+          and design.favored.any(variant => variant.marker == marker and variant.advantage > 0.0))
     }
   }
 
@@ -176,20 +186,17 @@ fn Trial.score_lines(
   claim before sequence(_, drawn, _) { drawn == coverage }
   claim before Evidence.add(_, _, _, scored) { scored == coverage }
 
-  var by_stage = @stages.map(_ => List<List<Score>>())
-  var evidence = @stages.map(_ => design.stock.genome.markers.map(_ => Evidence {}))
+  var sheets = @stages.map(_ => Scoresheet(design.stock.genome.markers.size, targets))
   for line, seed in seeds {
     before = read_pool(@founded[line], coverage, seed, 0)
-    for stage, edit scores in by_stage {
+    for stage, edit sheet in sheets {
       after = read_pool(@stages[stage].lines[line], coverage, seed, design.generations[stage])
-      for marker, edit so_far in evidence[stage] {
-        so_far.add(before[marker], after[marker], coverage)
-      }
-
-      scores.push(score_markers(evidence[stage], targets))
+      sheet.add_line(before, after, coverage)
     }
   }
 
+  var by_stage = List<List<List<Score>>>()
+  for sheet in take sheets { by_stage.push(sheet.into_scores()) }
   by_stage
 }
 

@@ -1,0 +1,56 @@
+// Scores every marker at one stage and coverage of a trial, as its lines are added one by one.
+import ./reads { Coverage, Evidence, Score }
+
+pub type Scoresheet {
+  // These markers score 0 unless their reads rose, so that they can't be above any threshold.
+  targets: [Size],
+  evidence: List<Evidence>,
+  // `scores[n]` has each marker's score from the first n + 1 lines.
+  scores: List<List<Score>> = [],
+  lines: ProofOnly<List<LineReads>> = proof_only([]),
+}
+  claim @scores.size == @lines.size
+  claim every marker, so_far in @evidence { so_far.gain == gain(@lines, marker) }
+  // A target only has a score if its reads rose, in the lines that the score is for.
+  claim every last, by_marker in @scores {
+    every marker, score in by_marker {
+      if @targets.has(marker) and score > 0 { gain(@lines[..last + 1], marker) > 0 }
+    }
+  }
+
+// A line's reads of each marker's variant 1, before and after breeding.
+spec data LineReads { before: List<Int>, after: List<Int> }
+
+// How many more of these lines' reads showed this marker's variant 1 after breeding than before.
+spec fn gain(lines: [LineReads], marker: Int) -> Int {
+  lines.sum(line => (line.after.get(marker) else 0) - (line.before.get(marker) else 0))
+}
+
+pub fn Scoresheet.new(markers: Size, targets: [Size]) -> Scoresheet {
+  claim result.targets == targets and result.lines.size == 0
+
+  Scoresheet { targets, evidence: List.filled(markers, Evidence {}) }
+}
+
+pub fn Scoresheet.add_line(edit self, before: [Int], after: [Int], coverage: Coverage) {
+  claim @targets == old @targets and @lines == old @lines + [LineReads { before, after }]
+
+  // A target that rose has its whole score, and so has every other marker.
+  claim every marker, so_far in @evidence {
+    if so_far.gain > 0 or not @targets.has(marker) {
+      @scores[@scores.size - 1][marker] == so_far.score()
+    }
+  }
+
+  @lines = proof_only(@lines + [LineReads { before, after }])
+  for marker, edit so_far in @evidence { so_far.add(before[marker], after[marker], coverage) }
+
+  var scores = @evidence.map(so_far => so_far.score())
+  for target in @targets {
+    if @evidence[target].gain <= 0 { scores[target] = 0 }
+  }
+
+  @scores.push(scores)
+}
+
+pub fn Scoresheet.into_scores(take self) -> List<List<Score>> { take @scores }
