@@ -475,11 +475,17 @@ const case_founders = """
 const case_rates = "chromosome,start,cm_per_mb\n2,0,3\n3,0,2\n4,0,0\n"
 const golden = embed "golden/"
 
-fn check_case(options: Str, output_file: Str, markers: Str = case_founders, map: Str = case_rates) {
+fn check_case(
+  options: Str,
+  output_file: Str,
+  markers: Str = case_founders,
+  map: Str = case_rates,
+  stderr: Str = "",
+) {
   (_, expected) = golden.first_where(file => file.0 == output_file) else panic("it's in golden/")
   scenarios.run(main, autostart: false, files: [("founders", markers), ("rates", map)], () => {
     result = run_command("founders rates --trials 40 --neutral-trials 99 {options}")
-    expect (result.exit_code, result.stderr) == (0, "")
+    expect (result.exit_code, result.stderr) == (0, stderr)
     expect result.stdout == expected.utf8_lossy()
   })
 }
@@ -594,5 +600,27 @@ test "the CSV flags a marker that falls, unless it's a target" with scenarios {
     "falling_target.csv",
     rivals,
     rival_rates,
+  )
+}
+
+const x_warning = "Warning: X is bred as an autosome, so results for its markers may be far off\n"
+
+test "a marker on X ends the report's top block with a warning" with scenarios {
+  design = "--population 200 --generations 20 --replicates 2"
+  check_case(
+    "--favor g=0.1:0 {design} --pool-cost 20 --min-replicates 2",
+    "x_warning.txt",
+    "marker,chromosome,position,l1,l2,l3,l4,l5,l6,l7,l8\ng,X,1000,1,0,0,0,0,0,0,0\n",
+    "chromosome,start,cm_per_mb\nX,0,3\n",
+  )
+}
+
+test "with --csv, the warning goes to standard error" with scenarios {
+  check_case(
+    "--favor adh=0.5 --population 60 --generations 10 --replicates 2 --csv",
+    "x_warning.csv",
+    "marker,chromosome,position,l1,l2,l3,l4\nadh,2,1000000,1,0,0,0\nwhite,ChrX,2700000,0,1,0,1\n",
+    "chromosome,start,cm_per_mb\n2,0,3\nChrX,0,3\n",
+    stderr: x_warning,
   )
 }
