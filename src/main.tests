@@ -1,6 +1,6 @@
 // These tests run the real main on a simulated machine.
 import shlex
-import server/scenarios { run_command, start_command }
+import server/scenarios { CommandResult, run_command, start_command }
 
 const founders = """
   marker,chromosome,position,A,B,C,D
@@ -623,4 +623,29 @@ test "with --csv, the warning goes to standard error" with scenarios {
     "chromosome,start,cm_per_mb\n2,0,3\nChrX,0,3\n",
     stderr: x_warning,
   )
+}
+
+test "just a marker on X brings the warning, and nothing else changes" with scenarios {
+  x_names = ["X", "x", "chrX", "chrx", "CHRX", "cHrX"]
+  other_names = ["Y", "XL", "2X", "chr", "chX", "chrX2", "chrchrX"]
+  at = each(0..13)
+  (name, warning) = if at < 6 { (x_names[at], x_warning) } else { (other_names[at - 6], "") }
+
+  // The chromosome is given to a favored marker, a neutral one, or one that never varies.
+  (marker, chromosome) = each(("gene", 2), ("far", 2), ("same", 3))
+  files: List<(Str, Text)> = [
+    ("named", founders.replace("{marker},{chromosome}", "{marker},{name}")),
+    ("autosome", founders.replace("{marker},{chromosome}", "{marker},Q")),
+    ("rates", "{rates}{name},0,2\nQ,0,2\n"),
+  ]
+
+  options = "rates --favor gene=0.6 --population 4,6 --generations 2 {quick}"
+  scenarios.run(main, autostart: false, files: files.map(file => (file.0, file.1[..])), () => {
+    unwarned = run_command("autosome {options}").stdout
+    (top, some(rest)) = unwarned.cut_text("\n\n") else panic("it has several blocks")
+    expect run_command("named {options}") == CommandResult { stdout: "{top}\n{warning}\n{rest}" }
+
+    csv = run_command("autosome {options} --csv").stdout.replace(",Q,", ",{name},")
+    expect run_command("named {options} --csv") == CommandResult { stdout: csv, stderr: warning }
+  })
 }
