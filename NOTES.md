@@ -25,7 +25,7 @@ None.
 ## Other rules that a user would notice
 - Founders aren't mixed before the experiment starts: a founding fly has two founders' whole sets of
   chromosomes. A marker on another chromosome that moves because of that isn't "carried along".
-- Every chromosome is bred as an autosome, even one that's named X.
+- An X that's only in the rates brings no warning, and nor does a run that's refused.
 - A marker has just two variants, written 0 and 1.
 - A threshold is for all the given markers together. To plan a test of a single candidate, give only
   that marker.

@@ -10,6 +10,10 @@ pub data Marker {
   centimorgans: F64,  // from the first marker on its chromosome
 }
 
+pub fn Marker.is_on_x(self) -> Bool {
+  @chromosome.equals_no_case_ascii("X") or @chromosome.equals_no_case_ascii("chrX")
+}
+
 pub type Genome {
   // Each chromosome's markers are together, and in order of position.
   pub readonly markers: List<Marker>,

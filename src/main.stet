@@ -22,6 +22,9 @@ const usual_coverage = Choices { values: [80] }
 // A variant whose advantage is above 0 is only detected if its score is above the threshold and its
 // reads rose. Thresholds, controls and all other markers count a change in either direction.
 //
+// A chromosome named X or chrX, in any letter case, is bred as an autosome. A marker on it brings a
+// warning in the report, or on standard error with --csv.
+//
 // Any price asks for a plan: the cheapest design, at its replicates needed, that's within the
 // budget and detects every variant whose advantage is above 0. If there's none, the nearest is
 // shown: what the budget buys that best detects the least detected of them. Ties go to the cheaper,
@@ -329,6 +332,8 @@ fn main() -> u8 {
   report = run(options) catch e {
     return io.report(2, "drift: {system.unquoted_line(e.message)}")
   }
+
+  if options.csv and report.warning() is some(warning) { io.print_error(warning) }
 
   io.with_stdout(add => if options.csv {
     write_csv(report, add)

@@ -631,12 +631,13 @@ test "just a marker on X brings the warning, and nothing else changes" with scen
   at = each(0..13)
   (name, warning) = if at < 6 { (x_names[at], x_warning) } else { (other_names[at - 6], "") }
 
-  // The chromosome is given to a favored marker, a neutral one, or one that never varies.
+  // The chromosome is given to a favored marker, a neutral one, or one that never varies. With
+  // a _ after its name, it's an autosome that sorts in the same place.
   (marker, chromosome) = each(("gene", 2), ("far", 2), ("same", 3))
   files: List<(Str, Text)> = [
     ("named", founders.replace("{marker},{chromosome}", "{marker},{name}")),
-    ("autosome", founders.replace("{marker},{chromosome}", "{marker},Q")),
-    ("rates", "{rates}{name},0,2\nQ,0,2\n"),
+    ("autosome", founders.replace("{marker},{chromosome}", "{marker},{name}_")),
+    ("rates", "{rates}{name},0,2\n{name}_,0,2\n"),
   ]
 
   options = "rates --favor gene=0.6 --population 4,6 --generations 2 {quick}"
@@ -645,7 +646,7 @@ test "just a marker on X brings the warning, and nothing else changes" with scen
     (top, some(rest)) = unwarned.cut_text("\n\n") else panic("it has several blocks")
     expect run_command("named {options}") == CommandResult { stdout: "{top}\n{warning}\n{rest}" }
 
-    csv = run_command("autosome {options} --csv").stdout.replace(",Q,", ",{name},")
+    csv = run_command("autosome {options} --csv").stdout.replace(",{name}_,", ",{name},")
     expect run_command("named {options} --csv") == CommandResult { stdout: csv, stderr: warning }
   })
 }

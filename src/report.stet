@@ -80,7 +80,14 @@ fn Report.introduction(self) -> Text {
     text += "Minimum: {advice.goal.min_replicates.with_noun("replicate", "replicates")}\n"
   }
 
+  if @warning() is some(warning) { text += "{warning}\n" }
   text
+}
+
+// This ends the introduction. The CSV has no place for it.
+pub fn Report.warning(self) -> Text? {
+  if not @stock.genome.markers.any(marker => marker.is_on_x()) { return none }
+  "Warning: X is bred as an autosome, so results for its markers may be far off"
 }
 
 // Such as "80 reads", or "1, 20 or 100 reads".
