@@ -1,5 +1,5 @@
 import ./population { Count }
-import ./samples { fits_chance }
+import ./samples { fits_chance, numbers_used }
 
 type Reads = Int where 0 <= it <= 12
 
@@ -22,6 +22,19 @@ test "reads are binomial" {
   for ones, in_64 in [27.0, 27.0, 9.0, 1.0] {
     expect fits_chance(reads.count(seen => seen == ones), reads.size, in_64 / 64.0)
   }
+}
+
+// How many random numbers it takes, on average, to draw the reads of a marker with this count.
+fn numbers_per_marker(count: Count, coverage: Coverage) -> Int {
+  markers = 20
+  var rng = random.new(1)
+  _ = sequence(Census { counts: List.filled(markers, count) }, coverage, edit rng)
+  numbers_used(rng, seed: 1) / markers
+}
+
+test "5,000 reads are no more work than 80" {
+  count = Count { zeros: 1500, ones: 500 }
+  expect numbers_per_marker(count, 5000) <= numbers_per_marker(count, 80)
 }
 
 test "lines that agree add up, and lines that disagree cancel out" {

@@ -1,4 +1,5 @@
 // Helpers that several modules' tests share.
+import random { Rng }
 import ./costs { Cost, Prices }
 import ./genome { Genome, Marker }
 import ./haplotype { Haplotype, Variant }
@@ -22,6 +23,14 @@ pub fn genome_of(places: [(Str, F64)]) -> Genome {
 // Whether `hits` out of `tries` is within four standard errors of this chance.
 pub fn fits_chance(hits: Int, tries: Int, chance: F64) -> Bool {
   (F64(hits) / F64(tries) - chance).abs() <= 4.0 * (chance * (1.0 - chance) / F64(tries)).sqrt()
+}
+
+// How many random numbers have been drawn from a generator since it was made with this seed.
+pub fn numbers_used(take rng: Rng, seed: Int) -> Int {
+  first_unused = rng.next()
+  var replayed = random.new(seed), numbers = 0
+  while replayed.next() != first_unused { numbers += 1 }
+  numbers
 }
 
 // Makes a stock from each founder's variants, such as "0110".

@@ -1,4 +1,4 @@
-import ./samples { fits_chance }
+import ./samples { fits_chance, numbers_used }
 
 test "dominance is the share of the advantage that one copy gives" {
   favored = Favored { marker: 0, advantage: 0.5, dominance: 0.25 }
@@ -15,11 +15,9 @@ test "parents are drawn in proportion to their fitness" {
 // How many random numbers it takes, on average, to draw a parent.
 fn numbers_per_draw(candidates: Candidates) -> Int {
   draws = 20
-  var rng = random.new(1), replayed = random.new(1), numbers = 0
+  var rng = random.new(1)
   for _ in 0..draws { _ = candidates.draw(edit rng) }
-  first_unused = rng.next()
-  while replayed.next() != first_unused { numbers += 1 }
-  numbers / draws
+  numbers_used(rng, seed: 1) / draws
 }
 
 test "one resistant fly among thousands is found quickly" {
