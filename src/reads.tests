@@ -37,6 +37,18 @@ test "5,000 reads are no more work than 80" {
   expect numbers_per_marker(count, 5000) <= numbers_per_marker(count, 80)
 }
 
+// A line has up to twice a billion haplotypes.
+type Copies = Int where 0 <= it <= 2_000_000_000
+
+test "no coverage is more work than 100 reads, however rare a variant is" (
+  coverage: Coverage,
+  zeros: Copies,
+  ones: Copies,
+) {
+  if zeros + ones == 0 { return }
+  expect numbers_per_marker(Count { zeros, ones }, coverage) <= 100
+}
+
 test "lines that agree add up, and lines that disagree cancel out" {
   expect score_of([(10, 30)], 50) == 16.50
   expect score_of([(10, 30), (10, 30)], 50) == 33.00
