@@ -18,6 +18,7 @@ const usual_coverage = Choices { values: [80] }
 
 // Simulates a breeding experiment, and reports how many replicate lines it needs to tell a favored
 // variant from chance. Each design is a size, a number of generations and a coverage.
+// Deep coverage takes no longer than 100 reads do, and its reads keep their true chances.
 //
 // A variant whose advantage is above 0 is only detected if its score is above the threshold and its
 // reads rose. Thresholds, controls and all other markers count a change in either direction.

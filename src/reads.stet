@@ -1,9 +1,14 @@
 // Pooled sequencing, and the test that compares a marker's reads before and after breeding.
 import random { Rng }
+import ./binomial { draw_binomial }
 import ./line { Census }
+import ./population { Count }
 
 // The number of reads at each marker, each time that a line is sequenced.
 pub type Coverage = Int where 1 <= it <= 1_000_000_000
+
+// Up to this coverage, each read is drawn by itself. Changing that would change a seed's numbers.
+const most_single_reads = 100
 
 // A Cochran-Mantel-Haenszel statistic. It's exact to its last place, so a report shows the very
 // threshold that was used.
@@ -13,19 +18,42 @@ pub type Score = Decimal(2) where it >= 0
 pub fn sequence(census: Census, coverage: Coverage, edit rng: Rng) -> List<Int> {
   claim result.size == census.counts.size
 
+  // The rest of the reads show variant 0, so the two always total the coverage.
+  claim every ones in result { 0 <= ones <= coverage }
+
   // A variant that the line has lost isn't in its reads either.
   claim every marker, count in census.counts {
     (count.ones != 0 or result[marker] == 0) and (count.zeros != 0 or result[marker] == coverage)
   }
 
-  census.counts.map(count => {
-    var ones = 0
-    for _ in 0..coverage {
-      ones += Int(rng.below(count.zeros + count.ones) < count.ones)
-    }
+  if coverage <= most_single_reads {
+    census.counts.map(count => read_singly(count, coverage, edit rng))
+  } else {
+    census.counts.map(count => read_at_once(count, coverage, edit rng))
+  }
+}
 
-    ones
-  })
+fn read_singly(count: Count, coverage: Coverage, edit rng: Rng) -> Int {
+  var ones = 0
+  for _ in 0..coverage {
+    ones += Int(rng.below(count.zeros + count.ones) < count.ones)
+  }
+
+  ones
+}
+
+// Draws a marker's reads of variant 1, with the same chances as if they were drawn one by one.
+fn read_at_once(count: Count, coverage: Coverage, edit rng: Rng) -> Int {
+  require count.zeros + count.ones > 0
+
+  rarer = min(count.zeros, count.ones)
+  rarer_reads = if rarer == 0 {
+    0
+  } else {
+    draw_binomial(coverage, F64(rarer) / F64(count.zeros + count.ones), edit rng)
+  }
+
+  if count.ones == rarer { rarer_reads } else { coverage - rarer_reads }
 }
 
 // What some replicate lines together say about one marker. Each line is a 2 by 2 table of variant

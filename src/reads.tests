@@ -1,5 +1,4 @@
-import ./population { Count }
-import ./samples { fits_chance, numbers_used }
+import ./samples { binomial_chances, fits_chance, numbers_used }
 
 type Reads = Int where 0 <= it <= 12
 
@@ -12,7 +11,8 @@ fn score_of(lines: [(Int, Int)], coverage: Coverage) -> Score {
 test "reads never show a variant that the line doesn't have" {
   var rng = random.new(1)
   census = Census { counts: [Count { zeros: 4, ones: 0 }, Count { zeros: 0, ones: 4 }] }
-  expect sequence(census, 500, edit rng) == [0, 500]
+  coverage = each(1, 100, 101, 500, 1_000_000_000)
+  expect sequence(census, coverage, edit rng) == [0, coverage]
 }
 
 test "reads are binomial" {
@@ -22,6 +22,59 @@ test "reads are binomial" {
   for ones, in_64 in [27.0, 27.0, 9.0, 1.0] {
     expect fits_chance(reads.count(seen => seen == ones), reads.size, in_64 / 64.0)
   }
+}
+
+test "deep reads are binomial, for rare variants too" {
+  // These are on both sides of each change of method: 100 reads, and 10 reads of the rarer variant.
+  (coverage, rare, common) = each(
+    (100, 1, 9),
+    (101, 1, 1),
+    (101, 1, 9),
+    (101, 1, 10),
+    (101, 1, 1999),
+    (320, 1, 3),
+    (5000, 1, 1999),
+    (5000, 3, 1997),
+    (5000, 4, 1996),
+    (5000, 12, 1988),
+    (5000, 500, 1500),
+    (1_000_000_000, 1, 1_999_999_999),
+    (1_000_000_000, 21, 1_999_999_979),
+    (1_000_000_000, 1, 1),
+  )
+  draws = 50_000
+  is_one_rare = each(true, false)
+  count = if is_one_rare {
+    Count { zeros: common, ones: rare }
+  } else {
+    Count { zeros: rare, ones: common }
+  }
+
+  (fewest, chances) = binomial_chances(coverage, F64(rare) / F64(rare + common))
+  var rng = random.new(1 + Int(is_one_rare)), times = List.filled(chances.size, 0)
+  for ones in sequence(Census { counts: List.filled(draws, count) }, coverage, edit rng) {
+    times[(if is_one_rare { ones } else { coverage - ones }) - fewest] += 1
+  }
+
+  // Unlikely numbers of reads are taken together, in smaller groups toward the tails.
+  var seen = 0, expected = 0.0, passed = 0.0
+  for at, chance in chances {
+    (seen, expected, passed) = (seen + times[at], expected + chance, passed + chance)
+    if expected < max(0.001, min(passed, 1.0 - passed) / 5.0) { continue }
+    expect fits_chance(seen, draws, expected)
+    (seen, expected) = (0, 0.0)
+  }
+
+  expect fits_chance(seen, draws, expected)
+}
+
+test "up to 100 reads, a seed gives the reads that it would one by one" (seed: Int) {
+  coverage = each(1, 80, 100)
+  var rng = random.new(seed), singly = random.new(seed)
+  counts = [1, 0, 7, 4].map(ones => Count { zeros: 7 - ones, ones })
+  expect sequence(Census { counts }, coverage, edit rng) == counts.map(count => {
+    List.filled_by(coverage, _ => singly.below(7)).count(haplotype => haplotype < count.ones)
+  })
 }
 
 // How many random numbers it takes, on average, to draw the reads of a marker with this count.

@@ -25,6 +25,24 @@ pub fn fits_chance(hits: Int, tries: Int, chance: F64) -> Bool {
   (F64(hits) / F64(tries) - chance).abs() <= 4.0 * (chance * (1.0 - chance) / F64(tries)).sqrt()
 }
 
+// Returns the fewest hits that are at all likely, and the chance of each number from there up. Each
+// is worked out from the one before, and they're scaled to add up to 1.
+pub fn binomial_chances(tries: Int, chance: F64) -> (Int, List<F64>) {
+  mean = F64(tries) * chance
+  reach = 8.0 * mean.sqrt() + 10.0
+  (fewest, most) =
+    ((mean - reach).to_int_clamped(0, tries), (mean + reach).to_int_clamped(0, tries))
+  var weights: List<F64> = [1.0]
+  for hits in fewest..most {
+    weights.push(
+      weights[hits - fewest] * F64(tries - hits) / F64(hits + 1) * chance / (1.0 - chance)
+    )
+  }
+
+  total = weights.sum()
+  (fewest, weights.map(weight => weight / total))
+}
+
 // How many random numbers have been drawn from a generator since it was made with this seed.
 pub fn numbers_used(take rng: Rng, seed: Int) -> Int {
   first_unused = rng.next()

@@ -32,6 +32,11 @@ test "$(wc -l < out.csv)" -eq 60001
 expect_between m100 flagged 1 1
 expect_between m100 end 0.95 1
 
+# Drawn one by one, the most reads that are allowed would take days.
+"$PROGRAM" founders.csv crossovers.csv --favor m100=0.5 --population 500 --generations 30 \
+  --coverage 1000000000 --replicates 3 --trials 8 --neutral-trials 19 --csv > out.csv
+expect_between m100 flagged 1 1
+
 # One read can't detect anything, so the plan has to pay for 80, at the highest prices.
 "$PROGRAM" founders.csv crossovers.csv --favor m100=0.5 --population 500 --generations 30 \
   --coverage 1,80 --replicates 3 --trials 8 --neutral-trials 19 --budget 1000000000000 \
