@@ -1,4 +1,5 @@
 // Pooled sequencing, and the test that compares a marker's reads before and after breeding.
+import hint
 import random { Rng }
 import ./binomial { draw_binomial }
 import ./line { Census }
@@ -27,19 +28,22 @@ pub fn sequence(census: Census, coverage: Coverage, edit rng: Rng) -> List<Int> 
   }
 
   if coverage <= most_single_reads {
-    census.counts.map(count => read_singly(count, coverage, edit rng))
+    read_singly(census, coverage, edit rng)
   } else {
     census.counts.map(count => read_at_once(count, coverage, edit rng))
   }
 }
 
-fn read_singly(count: Count, coverage: Coverage, edit rng: Rng) -> Int {
-  var ones = 0
-  for _ in 0..coverage {
-    ones += Int(rng.below(count.zeros + count.ones) < count.ones)
-  }
+fn read_singly(census: Census, coverage: Coverage, edit rng: Rng) -> List<Int> {
+  hint.no_inline()  // When it's inlined, this loop is about 4% slower.
+  census.counts.map(count => {
+    var ones = 0
+    for _ in 0..coverage {
+      ones += Int(rng.below(count.zeros + count.ones) < count.ones)
+    }
 
-  ones
+    ones
+  })
 }
 
 // Draws a marker's reads of variant 1, with the same chances as if they were drawn one by one.
@@ -58,10 +62,7 @@ fn read_at_once(count: Count, coverage: Coverage, edit rng: Rng) -> Int {
 
 // What some replicate lines together say about one marker. Each line is a 2 by 2 table of variant
 // against generation, and these are the sums that the Cochran-Mantel-Haenszel test takes of them.
-pub data Evidence {
-  gain: Int = 0,  // how many more reads showed variant 1 after breeding than before
-  variance: F64 = 0.0,
-}
+pub data Evidence { excess: F64 = 0.0, variance: F64 = 0.0 }
 
 // Adds a line that had this many reads of variant 1 before and after breeding.
 pub fn Evidence.add(edit self, before: Int, after: Int, coverage: Coverage) {
@@ -69,15 +70,14 @@ pub fn Evidence.add(edit self, before: Int, after: Int, coverage: Coverage) {
 
   // Both samples have the same number of reads, which simplifies the usual formulas.
   (ones, total) = (before + after, 2 * coverage)
-  @gain += after - before
+  @excess += F64(after - before) / 2.0
   @variance += F64(ones * (total - ones)) / F64(4 * (total - 1))
 }
 
 // The score is high when the lines moved the same way, and 0 if no line showed both variants.
 pub fn Evidence.score(self) -> Score {
   if @variance == 0.0 { return 0 }
-  excess = F64(@gain) / 2.0
-  hundredths = (100.0 * excess * excess / @variance).round().to_int()
+  hundredths = (100.0 * @excess * @excess / @variance).round().to_int()
     else panic("a score is at most the number of reads that were drawn")
   Score.units(hundredths)
 }

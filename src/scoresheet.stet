@@ -4,13 +4,14 @@ import ./reads { Coverage, Evidence, Score }
 pub type Scoresheet {
   // These markers score 0 unless their reads rose, so that they can't be above any threshold.
   targets: [Size],
-  evidence: List<Evidence>,
+  gains: List<Int>,          // for each target
+  evidence: List<Evidence>,  // for each marker
   // `scores[n]` has each marker's score from the first n + 1 lines.
   scores: List<List<Score>> = [],
   lines: ProofOnly<List<LineReads>> = proof_only([]),
 }
-  claim @scores.size == @lines.size
-  claim every marker, so_far in @evidence { so_far.gain == gain(@lines, marker) }
+  claim @scores.size == @lines.size and @gains.size == @targets.size
+  claim every at, target in @targets { @gains[at] == gain(@lines, target) }
   // A target only has a score if its reads rose, in the lines that the score is for.
   claim every last, by_marker in @scores {
     every marker, score in by_marker {
@@ -29,7 +30,7 @@ spec fn gain(lines: [LineReads], marker: Int) -> Int {
 pub fn Scoresheet.new(markers: Size, targets: [Size]) -> Scoresheet {
   claim result.targets == targets and result.lines.size == 0
 
-  Scoresheet { targets, evidence: List.filled(markers, Evidence {}) }
+  Scoresheet { targets, gains: targets.map(_ => 0), evidence: List.filled(markers, Evidence {}) }
 }
 
 pub fn Scoresheet.add_line(edit self, before: [Int], after: [Int], coverage: Coverage) {
@@ -37,7 +38,7 @@ pub fn Scoresheet.add_line(edit self, before: [Int], after: [Int], coverage: Cov
 
   // A target that rose has its whole score, and so has every other marker.
   claim every marker, so_far in @evidence {
-    if so_far.gain > 0 or not @targets.has(marker) {
+    if gain(@lines, marker) > 0 or not @targets.has(marker) {
       @scores[@scores.size - 1][marker] == so_far.score()
     }
   }
@@ -46,8 +47,9 @@ pub fn Scoresheet.add_line(edit self, before: [Int], after: [Int], coverage: Cov
   for marker, edit so_far in @evidence { so_far.add(before[marker], after[marker], coverage) }
 
   var scores = @evidence.map(so_far => so_far.score())
-  for target in @targets {
-    if @evidence[target].gain <= 0 { scores[target] = 0 }
+  for at, target in @targets {
+    @gains[at] += after[target] - before[target]
+    if @gains[at] <= 0 { scores[target] = 0 }
   }
 
   @scores.push(scores)

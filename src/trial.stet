@@ -117,7 +117,12 @@ pub fn run_trial(design: Design, id: TrialId) -> Trial {
   }
 
   favored = if id.purpose == :selection { design.favored[..] } else { design.favored[..0] }
-  generations: List<Int> = [0] + design.generations.map(generation => Int(generation))
+  generations = List.filled_by(design.generations.size + 1, at => if at == 0 {
+    0
+  } else {
+    Int(design.generations[at - 1])
+  })
+
   var trial = Trial { id, founded: [], stages: design.generations.map(_ => Outcome {}) }
   var line_seeds = random.stream(design.seed, id.stream())
   seeds = List.filled_by(design.replicates, _ => line_seeds.next())
@@ -126,16 +131,17 @@ pub fn run_trial(design: Design, id: TrialId) -> Trial {
     invariant trial.has_sound_counts(design.population)
 
     var breeding = random.stream(seed, -1)
-    censuses = breed_line(design.stock, favored, design.population, generations, edit breeding)
-    trial.founded.push(censuses[0])
+    var censuses = breed_line(design.stock, favored, design.population, generations, edit breeding)
+    trial.founded.push(censuses.remove(0))
     spec before = trial.stages
-    for stage, edit outcome in trial.stages {
+    spec ends = censuses
+    for stage, census in take censuses {
       invariant every at in 0..trial.stages.size {
         trial.stages[at].lines
-          == if at < stage { before[at].lines + [censuses[at + 1]] } else { before[at].lines }
+          == if at < stage { before[at].lines + [ends[at]] } else { before[at].lines }
       }
 
-      outcome.lines.push(censuses[stage + 1])
+      trial.stages[stage].lines.push(census)
     }
   }
 
