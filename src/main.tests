@@ -650,3 +650,13 @@ test "just a marker on X brings the warning, and nothing else changes" with scen
     expect run_command("named {options} --csv") == CommandResult { stdout: csv, stderr: warning }
   })
 }
+
+test "of the markers that are always carried along, the closest are listed" with scenarios {
+  rows = List.filled_by(20, at => "m{at},2,{100_000 * at},1,0\n").join("")
+  check_case(
+    "--favor m6=0.3 --favor m16=0.3 --population 300 --generations 20 --replicates 2",
+    "closest_carried.txt",
+    "marker,chromosome,position,l1,l2\n{rows}",
+    "chromosome,start,cm_per_mb\n2,0,1\n",
+  )
+}
