@@ -1,3 +1,4 @@
+import random
 import ./samples { made_up_advice, made_up_comparison, made_up_report, stock_of }
 import ./study { Fate }
 
@@ -137,6 +138,34 @@ test "a long list of carried markers is cut to the most often flagged" {
     == "Neutral markers carried along, with 2 replicates: 12 (the 10 most often flagged)"
   expect lines[2..].map(line => line.trim().cut(' ').0)
     == ["m9", "m8", "m10", "m7", "m6", "m5", "m4", "m3", "m2", "m11"]
+}
+
+test "carried markers are ranked by their flags, then the cM shown, then their order" (seed: Int) {
+  // The gaps are thousandths of a cM, so many distances look alike, or are halfway between two.
+  var rng = random.new(seed), report = made_up_report()
+  thousandths = List.filled_by(25, _ => rng.below(40) + [0, 2650, 12_000][rng.below(3)]).sorted()
+  places = thousandths.map(place => F64(place) / 1000.0)
+  favored = [rng.below(12), rng.between(12, 24)]
+  flagged = List.filled_by(25, _ => rng.between(9, 10))
+  report.stock = stock_of(places.map(place => ("2", place)), ["1".repeat(25)])
+  report.favored = favored.map(marker => Favored { marker, advantage: 0.5, dominance: 0.5 })
+  report.findings[0].selection = Tally {
+    fates: List.filled(25, Fate {}),
+    flags: List.filled(2, Flags { by_marker: flagged }),
+  }
+
+  var ranks = List<(Int, Text, Int)>()
+  for marker, place in places {
+    if favored.has(marker) { continue }
+    distance = min((place - places[favored[0]]).abs(), (place - places[favored[1]]).abs())
+    ranks.push((-flagged[marker], distance.to_fixed(2).pad_start(5), marker))
+  }
+
+  rows = report.carried_along(report.findings[0], report.roles())
+    .lines()[2..]
+    .map(row => row.words().list())
+  expect rows.map(cells => "{cells[0]} at {cells[2]}")
+    == ranks.sorted()[..10].map(((_, shown, marker)) => "m{marker} at {shown.trim()}")
 }
 
 test "an interval stays within 0 and 100" {
