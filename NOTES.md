@@ -42,8 +42,8 @@ None.
 - Linked means on the chromosome of a variant whose advantage is above 0, at any distance. The
   nearest such variant is the marker's neighbor.
 - A linked marker is carried along if, with the most replicates, it's flagged in a larger share of
-  trials than `--false-alarms`. That makes no allowance for chance in the measured rate. The report
-  lists the ten most often flagged.
+  trials than `--false-alarms`. That makes no allowance for chance in the measured rate.
+- Carried markers tie only if the same number of trials flagged them, whatever percent is shown.
 - The count of neutral markers that lost a variant leaves out those at which all founders agree.
   Favoring such a marker is refused.
 - An advantage may be 0 but not negative, and a dominance is from 0 to 1.

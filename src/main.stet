@@ -22,6 +22,7 @@ const usual_coverage = Choices { values: [80] }
 //
 // A variant whose advantage is above 0 is only detected if its score is above the threshold and its
 // reads rose. Thresholds, controls and all other markers count a change in either direction.
+// The ten markers listed as carried along are the most often flagged. Ties go to the smaller cM.
 //
 // A chromosome named X or chrX, in any letter case, is bred as an autosome. A marker on it brings a
 // warning in the report, or on standard error with --csv.

@@ -231,7 +231,11 @@ fn Report.carried_along(self, finding: Finding, roles: [Role]) -> Text {
     role is :linked(..) and flagged[marker] * whole > @method.false_alarms.units * trials
   })
 
-  carried.sort_by(marker => -flagged[marker])
+  // Ties go to the closer, by the very digits that are shown, and then stay in the genome's order.
+  carried.sort_by(marker => {
+    (_, centimorgans) = link_of(roles[marker])
+    (-flagged[marker], centimorgans.to_float() else panic("it was written from a number"))
+  })
 
   var text =
     "Neutral markers carried along, with {replicates.with_noun("replicate", "replicates")}: "
@@ -241,12 +245,12 @@ fn Report.carried_along(self, finding: Finding, roles: [Role]) -> Text {
 
   var rows: List<List<Text>> = [["Marker", "Neighbor", "cM", "Start", "End", "Flagged"]]
   for marker in carried.first_items(most_carried_shown) {
-    :linked(neighbor, centimorgans) = roles[marker] else panic("only linked markers were kept")
+    (neighbor, centimorgans) = link_of(roles[marker])
     fate = finding.selection.fates[marker]
     rows.push([
       @name_of(marker),
       @name_of(neighbor),
-      centimorgans.to_fixed(2),
+      centimorgans,
       percent(fate.ones_at_start, @haplotypes_bred(finding)),
       percent(fate.ones_at_end, @haplotypes_bred(finding)),
       percent(flagged[marker], trials),
@@ -254,6 +258,12 @@ fn Report.carried_along(self, finding: Finding, roles: [Role]) -> Text {
   }
 
   "{text}\n{table_of(rows)}"
+}
+
+// A carried marker's neighbor, and the centimorgans between them as the report shows them.
+fn link_of(role: Role) -> (Size, Text) {
+  :linked(neighbor, centimorgans) = role else panic("only linked markers are carried along")
+  (neighbor, centimorgans.to_fixed(2))
 }
 
 fn markers_where(roles: [Role], is_kept: fn(Size, Role) -> Bool) -> List<Size> {
