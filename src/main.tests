@@ -12,8 +12,10 @@ const founders = """
   """
 
 const rates = "chromosome,start,cm_per_mb\n2,0,2\n3,0,2\n"
-const quick = "--replicates 3 --coverage 30 --trials 20 --neutral-trials 39"
-const usual = "founders rates --favor gene=0.6 --population 30 --generations 8 {quick}"
+const few_trials = "--replicates 3 --trials 20 --neutral-trials 39"
+const quick = "--coverage 30 {few_trials}"
+const no_design = "founders rates --favor gene=0.6 {few_trials}"
+const usual = "{no_design} --population 30 --generations 8 --coverage 30"
 
 fn with_tool(scene: fn()) {
   scenarios.run(main, autostart: false, files: [("founders", founders), ("rates", rates)], scene)
@@ -86,11 +88,10 @@ test "the same seed gives the same report" with scenarios {
 }
 
 test "a design's results don't depend on which others were asked for" with scenarios {
-  command = "founders rates --favor gene=0.6 {quick} --csv"
   with_tool(() => {
     others = "--population 9,30,31 --generations 2,8,9 --coverage 1,30,31"
-    among_others = run_command("{command} {others}").stdout
-    alone = run_command("{command} --population 30 --generations 8").stdout
+    among_others = run_command("{no_design} {others} --csv").stdout
+    alone = run_command("{usual} --csv").stdout
     expect alone.lines().size == 1 + 3 * 5
     expect among_others.lines()
         .filter(line => line.starts_with("30,8,") and line.split(',').get(17) == "30")
@@ -108,7 +109,7 @@ test "prices, a budget and a minimum change no design's results" with scenarios 
     "--read-cost 1 --budget 30 --min-replicates 3",
   )
   with_tool(() => {
-    (before, after) = ("{usual} {several}", "{usual} {several} {priced}")
+    (before, after) = ("{no_design} {several}", "{no_design} {several} {priced}")
     (_, some(details)) = run_command(before).stdout.cut_text("==") else panic("it has no details")
     expect run_command(after).stdout.ends_with(details)
     expect results_in(run_command("{after} --csv").stdout)
@@ -131,7 +132,7 @@ test "I'm told to run what I can afford, and a plan is the cheapest that works" 
   minimum: Minimum,
 ) with scenarios {
   // At these prices, the cheapest line costs 78 and the dearest experiment 960.
-  var command = "founders rates --favor other=1 --favor far=0 --favor gene=1 {quick} {several}"
+  var command = "founders rates --favor other=1 --favor far=0 --favor gene=1 {few_trials} {several}"
   command += " --fly-cost 1 --pool-cost 10 --read-cost 1 --budget {budget}"
   command += " --seed {seed} --power 0.{power.zero_pad(2)} --min-replicates {minimum}"
   with_tool(() => {
@@ -178,7 +179,7 @@ test "I'm told to run what I can afford, and a plan is the cheapest that works" 
 
 test "designs are listed by size, then generations, then coverage" with scenarios {
   with_tool(() => {
-    result = run_command("{usual} --population 9,4 --generations 2,1 --coverage 7,1")
+    result = run_command("{no_design} --population 9,4 --generations 2,1 --coverage 7,1")
     expect result.stdout.lines().filter(line => line.starts_with("==")).join("\n") == """
       == 4 flies, 1 generation, 1 read ==
       == 4 flies, 1 generation, 7 reads ==
@@ -530,9 +531,9 @@ test "the CSV has each row's coverage and cost, and marks the plan" with scenari
 test "a budget that buys no line is refused, with the lowest cost" with scenarios {
   designs = "--population 60,30 --generations 10 --coverage 50,20 --replicates 4"
   with_tool(() => {
-    expect refusal("{usual} {designs} {case_prices} --budget 114.99")
+    expect refusal("{no_design} {designs} {case_prices} --budget 114.99")
       == "drift: --budget buys no line of any design: the cheapest costs 115.00"
-    expect run_command("{usual} {designs} {case_prices} --budget 115").stdout.lines()[11]
+    expect run_command("{no_design} {designs} {case_prices} --budget 115").stdout.lines()[11]
       == "No plan. Nearest: 1 replicate of 30 flies, 10 generations, 20 reads, costing 115.00"
   })
 }
