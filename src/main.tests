@@ -661,3 +661,22 @@ test "of the markers that are always carried along, the closest are listed" with
     "chromosome,start,cm_per_mb\n2,0,1\n",
   )
 }
+
+test "a plan may have a size from an earlier --population" with scenarios {
+  designs = "--population 120 --population 30 --generations 10 --coverage 60"
+  check_case(
+    "--favor adh=0.5 {designs} --replicates 2 --pool-cost 20",
+    "repeated_sizes.txt",
+    case_founders.lines()[..4].join("\n"),
+    "chromosome,start,cm_per_mb\n2,0,3\n3,0,2\nX,0,3\n",  // An X with no marker brings no warning.
+  )
+}
+
+test "repeated generations and coverages add up, but the last seed counts" with scenarios {
+  designs = "--population 60 --generations 10 --generations 5 --coverage 100,20 --coverage 20,50"
+  check_case(
+    "--seed 9 --favor adh=0.5 {designs} --replicates 1 --seed 1 --csv",
+    "repeated_lists.csv",
+    case_founders.lines()[..2].join("\n"),
+  )
+}
