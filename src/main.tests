@@ -193,6 +193,26 @@ test "designs are listed by size, then generations, then coverage" with scenario
   })
 }
 
+// Some of these are refused: as numbers, as a size, or for what they'd cost.
+const list_parts: List<Text> = ["2", "3", "5,3", "4,2,4", "1", "000", "", "1000000000"]
+
+test "repeats of a list are the same as one list, refusals included" (picks: [u8; 3])
+    with scenarios {
+  (option, others) = each(
+    ("--population", "--generations 2 --coverage 2"),
+    ("--generations", "--population 2 --coverage 2"),
+    ("--coverage", "--population 2 --generations 2"),
+  )
+  parts = picks[..each(2, 3)].map(pick => list_parts[Int(pick) % list_parts.size])
+
+  // This budget buys a line of the design that's all 2s, and of no larger one.
+  command = "{no_design} {others} --fly-cost 1000 --read-cost 1000 --budget 8000"
+  with_tool(() => {
+    expect run_command("{command} {parts.map(part => "{option}={part}").join(" ")}")
+      == run_command("{command} {option}={parts.join(",")}")
+  })
+}
+
 test "each option reaches the simulation" with scenarios {
   changed = each(
     "{usual} --seed 2",
@@ -319,6 +339,8 @@ test "a mistake in the options is refused" with scenarios {
   with_tool(() => {
     expect refusal("founders rates --population 9 --generations 2")
       == "drift: --favor is needed (see --help)"
+    expect refusal("{files} --generations 2") == "drift: --population is needed (see --help)"
+    expect refusal("{files} --population 9") == "drift: --generations is needed (see --help)"
     expect refusal("{files} --population 1,9 --generations 2")
       == "drift: --population has to be at least 2, for both sexes (see --help)"
     for sizes in ["1,000", "0", "9,", "1000000001"] {
