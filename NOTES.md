@@ -62,5 +62,6 @@ None.
 - A `--min-replicates` above `--replicates` is refused, even if `--replicates` was left at 10.
 - A budget that doesn't buy the minimum of any design is refused, even if it buys one line.
 - `--min-replicates 1` changes no answer, but like any other minimum it's refused without a price.
-- Only `--favor` adds up when it's repeated. For any other option, the last value counts.
+- Only `--favor` and the three lists add up when they're repeated. For any other option, the last
+  value counts.
 - Counts on the command line go up to a billion. Memory and time run out well before that.

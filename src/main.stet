@@ -18,6 +18,7 @@ const usual_coverage = Choices { values: [80] }
 
 // Simulates a breeding experiment, and reports how many replicate lines it needs to tell a favored
 // variant from chance. Each design is a size, a number of generations and a coverage.
+// Repeats of --population, --generations or --coverage add up, as if they were one list.
 // Deep coverage takes no longer than 100 reads do, and its reads keep their true chances.
 //
 // A variant whose advantage is above 0 is only detected if its score is above the threshold and its
@@ -51,10 +52,10 @@ data Options {
   founders: cli.File,  // CSV of marker,chromosome,position and a 0 or 1 for each founder
   crossovers: cli.File,  // CSV of chromosome,start,cm_per_mb
   favor: List<Favor>,  // give variant 1 at a marker an advantage, as S or S:DOMINANCE
-  population: Choices,  // flies in each line, or several sizes to compare
-  generations: Choices,  // generations to breed, or several numbers to compare
+  population: Lists,  // flies in each line, or several sizes to compare
+  generations: Lists,  // generations to breed, or several numbers to compare
   replicates: Amount = 10,  // try every number of lines up to this
-  coverage: Choices = usual_coverage,  // reads at each marker, or several depths to compare
+  coverage: Lists = [usual_coverage],  // reads at each marker, or several depths (80 by default)
   trials: Amount = 200,  // trials to judge with the advantages, and again without
   neutral_trials: Amount = 400,  // separate neutral trials that set the thresholds
   false_alarms: Share = 0.05,  // the share of neutral experiments that may flag any marker
@@ -69,7 +70,8 @@ data Options {
   csv: Bool,  // print every marker's results as CSV, in place of the report
 }
   where not favor.is_empty(), "--favor is needed",
-    population.values.all(size => size >= 2), "--population has to be at least 2, for both sexes",
+    population.all(list => list.values.all(size => size >= 2)),
+    "--population has to be at least 2, for both sexes",
     budget is none or (fly_cost else pool_cost else read_cost) is not none,
     "--budget needs --fly-cost, --pool-cost or --read-cost",
     min_replicates is none or (fly_cost else pool_cost else read_cost) is not none,
@@ -108,11 +110,8 @@ Favor is FromText {
   }
 }
 
-// Numbers with commas between them, which are kept in rising order and without repeats.
+// Numbers with commas between them.
 type Choices { values: List<Amount> }
-
-fn Choices.smallest(self) -> Amount { @values[0] }
-fn Choices.largest(self) -> Amount { @values[@values.size - 1] }
 
 Choices is Shown {
   fn text(self) -> Text { @values.map(value => "{value}").join(",") }
@@ -129,11 +128,25 @@ Choices is FromText {
       values.push(try Amount.of(try part.to_int()))
     }
 
-    values.sort()
-    values.dedup()
     Choices { values }
   }
 }
+
+// Every use of an option that takes a list.
+type Lists = List<Choices> where it.size > 0
+
+// Returns the numbers of all the lists, in rising order and without repeats.
+fn merged(lists: [Choices]) -> List<Amount> {
+  claim is_merged(result, lists)
+
+  var values = lists.flat_map(list => list.values)
+  values.sort()
+  values.dedup()
+  values
+}
+
+fn smallest(lists: [Choices]) -> Amount { merged(lists).min() else panic("a list has a number") }
+fn largest(lists: [Choices]) -> Amount { merged(lists).max() else panic("a list has a number") }
 
 fn read_file(path: Path) -> Text {
   io.read_text(path) catch e { fail InputError { message: "{e.unquoted()}" } }
@@ -187,9 +200,9 @@ fn choose_goal(options: Options, favored: [Favored]) -> Goal? {
 
   // No price is negative, so more of anything never costs less.
   dearest = Experiment {
-    population: options.population.largest(),
-    generations: options.generations.largest(),
-    coverage: options.coverage.largest(),
+    population: largest(options.population),
+    generations: largest(options.generations),
+    coverage: largest(options.coverage),
     replicates: options.replicates,
   }
 
@@ -205,9 +218,9 @@ fn choose_goal(options: Options, favored: [Favored]) -> Goal? {
   }
 
   cheapest = Experiment {
-    population: options.population.smallest(),
-    generations: options.generations.smallest(),
-    coverage: options.coverage.smallest(),
+    population: smallest(options.population),
+    generations: smallest(options.generations),
+    coverage: smallest(options.coverage),
     replicates: goal.min_replicates,
   }
 
@@ -230,9 +243,9 @@ fn Options.design(self, stock: Stock, favored: [Favored], population: Amount) ->
     stock,
     favored,
     population,
-    generations: @generations.values,
+    generations: merged(@generations),
     replicates: @replicates,
-    coverages: @coverage.values,
+    coverages: merged(@coverage),
     seed: @seed,
   }
 }
@@ -274,7 +287,7 @@ fn run(options: Options) -> Report {
   favored = naming("--favor", () => parse_favored(pairs, stock))
   goal = choose_goal(options, favored)
   var findings = List<Finding>()
-  for population in options.population.values {
+  for population in merged(options.population) {
     findings.append(run_study(options.design(stock, favored, population), method))
   }
 
@@ -289,7 +302,7 @@ fn run(options: Options) -> Report {
   Report {
     stock,
     favored,
-    coverages: options.coverage.values,
+    coverages: merged(options.coverage),
     seed: options.seed,
     method,
     findings,
@@ -298,12 +311,18 @@ fn run(options: Options) -> Report {
 }
 
 spec fn Options.asks_for(self, design: Design) -> Bool {
-  @population.values.has(design.population)
-    and design.generations == @generations.values
+  @population.any(list => list.values.has(design.population))
+    and is_merged(design.generations, @generations)
     and design.replicates == @replicates
-    and design.coverages == @coverage.values
+    and is_merged(design.coverages, @coverage)
     and design.seed == @seed
     and design.stock.has_male_crossovers == @male_crossovers
+}
+
+spec fn is_merged(values: [Amount], lists: [Choices]) -> Bool {
+  (every value: Amount {
+    values.has(value) == lists.any(list => list.values.has(value))
+  }) and every at in 1..values.size { values[at - 1] < values[at] }
 }
 
 spec fn Options.judges_by(self, method: Method) -> Bool {
