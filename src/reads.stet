@@ -1,5 +1,4 @@
 // Pooled sequencing, and the test that compares a marker's reads before and after breeding.
-import hint
 import random { Rng }
 import ./binomial { draw_binomial }
 import ./line { Census }
@@ -28,22 +27,25 @@ pub fn sequence(census: Census, coverage: Coverage, edit rng: Rng) -> List<Int> 
   }
 
   if coverage <= most_single_reads {
-    read_singly(census, coverage, edit rng)
+    census.counts.map(count => read_singly(count, coverage, edit rng))
   } else {
     census.counts.map(count => read_at_once(count, coverage, edit rng))
   }
 }
 
-fn read_singly(census: Census, coverage: Coverage, edit rng: Rng) -> List<Int> {
-  hint.no_inline()  // When it's inlined, this loop is about 4% slower.
-  census.counts.map(count => {
-    var ones = 0
-    for _ in 0..coverage {
-      ones += Int(rng.below(count.zeros + count.ones) < count.ones)
-    }
+fn read_singly(count: Count, coverage: Coverage, edit rng: Rng) -> Int {
+  require count.ones >= 0
 
-    ones
-  })
+  var ones = 0
+  for _ in 0..coverage {
+    haplotype = rng.below(count.zeros + count.ones)
+
+    // This adds 1 if `haplotype < count.ones`. The loop can be most of a run's time, and taking the
+    // sign is faster than comparing.
+    ones -= (haplotype - count.ones) >> 63
+  }
+
+  ones
 }
 
 // Draws a marker's reads of variant 1, with the same chances as if they were drawn one by one.
