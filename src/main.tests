@@ -702,3 +702,78 @@ test "repeated generations and coverages add up, but the last seed counts" with 
     case_founders.lines()[..2].join("\n"),
   )
 }
+
+test "coverages on both sides of 100 reads are compared, up to a billion" with scenarios {
+  designs = "--population 60 --generations 10 --coverage 100,101,5000,1000000000"
+  check_case(
+    "--favor adh=0.4 {designs} --replicates 2 --csv",
+    "deep_coverages.csv",
+    """
+      marker,chromosome,position,l1,l2,l3,l4,l5,l6,l7,l8
+      adh,2,1000000,1,0,0,0,0,0,0,0
+      near,2,3000000,0,1,1,1,1,1,1,1
+      """,
+  )
+}
+
+test "each size, number of generations, coverage and number of lines has its row" with scenarios {
+  designs = "--population 21,60 --generations 4,10 --coverage 20,150"
+  check_case(
+    "--favor adh=0.4 {designs} --replicates 2 --fly-cost 0.05 --read-cost 0.5 --csv",
+    "eight_designs.csv",
+    case_founders.lines()[..2].join("\n"),
+  )
+}
+
+test "rows may come in any order, and markers may share a position" with scenarios {
+  design = "--population 61 --generations 10 --replicates 3"
+  check_case(
+    "--favor adh=0.6:1 {design} --seed -4 --male-crossovers",
+    "shuffled_rows.txt",
+    """
+      marker,chromosome,position,l1,l2,l3,l4
+      tip,2,30000000,1,0,0,1
+      twin,2,1000000,1,0,0,0
+      same,3,7,1,1,1,1
+      adh,2,1000000,1,0,0,0
+      near,2,3000000,1,0,0,1
+      """,
+    "chromosome,start,cm_per_mb\n2,2000000,0.5\n2,0,3\n3,0,2\n",
+  )
+}
+
+test "the nearest lists its targets in the order that they were favored" with scenarios {
+  design = "--population 60 --generations 10 --coverage 300 --replicates 3"
+  check_case(
+    "--favor hsp=0.2 --favor adh=0.3 {design} --pool-cost 20 --read-cost 0.1 --budget 200",
+    "deep_nearest.txt",
+  )
+}
+
+const priced_case = "founders rates --favor gene=0.4 --population 60 --generations 10"
+
+test "a later --coverage can make a design too dear" with scenarios {
+  with_tool(() => {
+    expect refusal(
+      "{priced_case} --coverage 20 --coverage 1000000000 --replicates 2 --read-cost 1000"
+    )
+      == "drift: 2 replicates of 60 flies, 10 generations, 1,000,000,000 reads would cost over a trillion"
+  })
+}
+
+test "a minimum is refused if it's above the replicates, or a cent above the budget"
+    with scenarios {
+  command = "{priced_case} --pool-cost 20 --min-replicates 3"
+  with_tool(() => {
+    expect refusal("{command} --replicates 2")
+      == "drift: --min-replicates is above --replicates, the most lines that are tried (see --help)"
+    expect refusal("{command} --replicates 4 --budget 119.99")
+      == "drift: --budget buys no design with --min-replicates 3: the cheapest costs 120.00"
+  })
+}
+
+const whole_help: [u8] = embed "golden/help.txt"
+
+test "the help has the rules, and each option with its default" with scenarios {
+  with_tool(() => expect run_command("--help") == CommandResult { stdout: whole_help.utf8_lossy() })
+}
