@@ -1,5 +1,5 @@
 // What an experiment costs.
-import ./trial { Amount }
+import ./amount { Amount }
 
 pub type Money = Decimal(2)
 

@@ -1,8 +1,8 @@
 // The results for every marker as CSV, for plotting.
 import csv
 import io
+import ./amount { Amount }
 import ./report { Report, ratio }
-import ./trial { Amount }
 
 const columns: List<Text> = [
   "population", "generations", "replicates", "threshold",

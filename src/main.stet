@@ -3,6 +3,7 @@ import cli
 import io
 import system
 import ./advantages { parse_favored }
+import ./amount { Amount }
 import ./costs { Cost, Experiment, Price, Prices }
 import ./export { write_csv }
 import ./inputs { InputError, make_stock, parse_founders, parse_rates }
@@ -12,7 +13,7 @@ import ./report { Advice, Report }
 import ./selection { Favored, targets_among }
 import ./study { Finding, Method, recheck, run_study }
 import ./thresholds { Share, fewest_trials }
-import ./trial { Amount, Design }
+import ./trial { Design }
 
 const usual_coverage = Choices { values: [80] }
 

@@ -1,11 +1,9 @@
 // Pooled sequencing, and the test that compares a marker's reads before and after breeding.
 import random { Rng }
+import ./amount { Amount }
 import ./binomial { draw_binomial }
 import ./line { Census }
 import ./population { Count }
-
-// The number of reads at each marker, each time that a line is sequenced.
-pub type Coverage = Int where 1 <= it <= 1_000_000_000
 
 // Up to this coverage, each read is drawn by itself. Changing that would change a seed's numbers.
 const most_single_reads = 100
@@ -14,8 +12,9 @@ const most_single_reads = 100
 // threshold that was used.
 pub type Score = Decimal(2) where it >= 0
 
-// Returns how many of each marker's reads show variant 1. Each read is of a random haplotype.
-pub fn sequence(census: Census, coverage: Coverage, edit rng: Rng) -> List<Int> {
+// Draws `coverage` reads at each marker, and returns how many of them show variant 1. Each read is
+// of a random haplotype.
+pub fn sequence(census: Census, coverage: Amount, edit rng: Rng) -> List<Int> {
   claim result.size == census.counts.size
 
   // The rest of the reads show variant 0, so the two always total the coverage.
@@ -33,7 +32,7 @@ pub fn sequence(census: Census, coverage: Coverage, edit rng: Rng) -> List<Int> 
   }
 }
 
-fn read_singly(count: Count, coverage: Coverage, edit rng: Rng) -> Int {
+fn read_singly(count: Count, coverage: Amount, edit rng: Rng) -> Int {
   require count.ones >= 0
 
   var ones = 0
@@ -49,7 +48,7 @@ fn read_singly(count: Count, coverage: Coverage, edit rng: Rng) -> Int {
 }
 
 // Draws a marker's reads of variant 1, with the same chances as if they were drawn one by one.
-fn read_at_once(count: Count, coverage: Coverage, edit rng: Rng) -> Int {
+fn read_at_once(count: Count, coverage: Amount, edit rng: Rng) -> Int {
   require count.zeros + count.ones > 0
 
   rarer = min(count.zeros, count.ones)
@@ -67,7 +66,7 @@ fn read_at_once(count: Count, coverage: Coverage, edit rng: Rng) -> Int {
 pub data Evidence { excess: F64 = 0.0, variance: F64 = 0.0 }
 
 // Adds a line that had this many reads of variant 1 before and after breeding.
-pub fn Evidence.add(edit self, before: Int, after: Int, coverage: Coverage) {
+pub fn Evidence.add(edit self, before: Int, after: Int, coverage: Amount) {
   require 0 <= before <= coverage, 0 <= after <= coverage
 
   // Both samples have the same number of reads, which simplifies the usual formulas.

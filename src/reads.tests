@@ -2,7 +2,7 @@ import ./samples { binomial_chances, fits_chance, numbers_used }
 
 type Reads = Int where 0 <= it <= 12
 
-fn score_of(lines: [(Int, Int)], coverage: Coverage) -> Score {
+fn score_of(lines: [(Int, Int)], coverage: Amount) -> Score {
   var evidence = Evidence {}
   for (before, after) in lines { evidence.add(before, after, coverage) }
   evidence.score()
@@ -78,7 +78,7 @@ test "up to 100 reads, a seed gives the reads that it would one by one" (seed: I
 }
 
 // How many random numbers it takes, on average, to draw the reads of a marker with this count.
-fn numbers_per_marker(count: Count, coverage: Coverage) -> Int {
+fn numbers_per_marker(count: Count, coverage: Amount) -> Int {
   markers = 20
   var rng = random.new(1)
   _ = sequence(Census { counts: List.filled(markers, count) }, coverage, edit rng)
@@ -94,7 +94,7 @@ test "5,000 reads are no more work than 80" {
 type Copies = Int where 0 <= it <= 2_000_000_000
 
 test "no coverage is more work than 100 reads, however rare a variant is" (
-  coverage: Coverage,
+  coverage: Amount,
   zeros: Copies,
   ones: Copies,
 ) {

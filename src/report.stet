@@ -1,12 +1,12 @@
 // The report for people to read.
 import unicode { Align }
+import ./amount { Amount }
 import ./neighbors { Role, role_of }
 import ./plan { Choice, Goal, Offer }
 import ./population { Stock }
 import ./selection { Favored }
 import ./study { Finding, Flags, Method, Tally }
 import ./thresholds { Share, whole }
-import ./trial { Amount }
 
 const most_carried_shown = 10
 

@@ -1,5 +1,6 @@
 // Scores every marker at one stage and coverage of a trial, as its lines are added one by one.
-import ./reads { Coverage, Evidence, Score }
+import ./amount { Amount }
+import ./reads { Evidence, Score }
 
 pub type Scoresheet {
   // These markers score 0 unless their reads rose, so that they can't be above any threshold.
@@ -33,7 +34,7 @@ pub fn Scoresheet.new(markers: Size, targets: [Size]) -> Scoresheet {
   Scoresheet { targets, gains: targets.map(_ => 0), evidence: List.filled(markers, Evidence {}) }
 }
 
-pub fn Scoresheet.add_line(edit self, before: [Int], after: [Int], coverage: Coverage) {
+pub fn Scoresheet.add_line(edit self, before: [Int], after: [Int], coverage: Amount) {
   claim @targets == old @targets and @lines == old @lines + [LineReads { before, after }]
 
   // A target that rose has its whole score, and so has every other marker.

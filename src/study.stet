@@ -1,9 +1,10 @@
 // Runs all of a design's trials, and adds up what they found.
 import parallel
+import ./amount { Amount }
 import ./costs { Experiment }
 import ./reads { Score }
 import ./thresholds { Share, Thresholds, calibrate, whole }
-import ./trial { Amount, Design, Purpose, Trial, TrialId, run_trial }
+import ./trial { Design, Purpose, Trial, TrialId, run_trial }
 
 // Each part holds a whole set of tallies, so this is about as many as there might be cores.
 const parallel_parts = 32

@@ -2,8 +2,9 @@
 part proofs/thresholds
 
 import parallel
+import ./amount { Amount }
 import ./reads { Score }
-import ./trial { Amount, Design, Trial, TrialId, run_trial }
+import ./trial { Design, Trial, TrialId, run_trial }
 
 pub type Share = Decimal(6) where 0 < it < 1, "has to be above 0 and below 1"
 

@@ -1,12 +1,11 @@
 // A trial is one simulated run of the whole experiment, with all of its replicate lines.
 import random
+import ./amount { Amount }
 import ./line { Census, breed_line, keeps_losses }
 import ./population { PopulationSize, Stock }
 import ./reads { Evidence, Score, sequence }
 import ./scoresheet { Scoresheet }
 import ./selection { Favored, targets_among }
-
-pub type Amount = Int where 1 <= it <= 1_000_000_000
 
 pub data Design {
   stock: Stock,
