@@ -1,12 +1,12 @@
-import ./samples { small_design, stock_of }
+import ./samples { small_study, stock_of }
 
 fn refused(pairs: [(Text, Text)]) -> Text {
-  _ = parse_favored(pairs, small_design().stock) catch e { return e.message }
+  _ = parse_favored(pairs, small_study().stock) catch e { return e.message }
   "accepted"
 }
 
 test "a variant is additive unless its dominance is given" {
-  expect parse_favored([("m2", "0.1"), ("m0", "2:1")], small_design().stock) == [
+  expect parse_favored([("m2", "0.1"), ("m0", "2:1")], small_study().stock) == [
     Favored { marker: 2, advantage: 0.1, dominance: 0.5 },
     Favored { marker: 0, advantage: 2.0, dominance: 1.0 },
   ]

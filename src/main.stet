@@ -6,14 +6,14 @@ import ./advantages { parse_favored }
 import ./amount { Amount }
 import ./costs { Cost, Experiment, Price, Prices }
 import ./export { write_csv }
+import ./findings { Finding, Method, recheck, run_study }
 import ./inputs { InputError, make_stock, parse_founders, parse_rates }
 import ./plan { Goal }
 import ./population { Stock }
 import ./report { Advice, Report }
 import ./selection { Favored, targets_among }
-import ./study { Finding, Method, recheck, run_study }
+import ./study { Study }
 import ./thresholds { Share, fewest_trials }
-import ./trial { Design }
 
 const usual_coverage = Choices { values: [80] }
 
@@ -239,8 +239,8 @@ fn choose_goal(options: Options, favored: [Favored]) -> Goal? {
   goal
 }
 
-fn Options.design(self, stock: Stock, favored: [Favored], population: Amount) -> Design {
-  Design {
+fn Options.study(self, stock: Stock, favored: [Favored], population: Amount) -> Study {
+  Study {
     stock,
     favored,
     population,
@@ -253,7 +253,7 @@ fn Options.design(self, stock: Stock, favored: [Favored], population: Amount) ->
 
 fn run(options: Options) -> Report {
   // Every study is run as the options say,
-  claim before run_study(design, method) { options.asks_for(design) and options.judges_by(method) }
+  claim before run_study(study, method) { options.asks_for(study) and options.judges_by(method) }
 
   // and the report goes by the same rates and numbers of trials.
   claim if succeeds { options.judges_by(result.method) }
@@ -272,8 +272,8 @@ fn run(options: Options) -> Report {
   }
 
   // The recheck is of that choice, and it's told the seed that the studies had.
-  claim before recheck(design, experiment, method) {
-    design.seed == options.seed
+  claim before recheck(study, experiment, method) {
+    study.seed == options.seed
       and options.judges_by(method)
       and last Goal.choose returned choice
       and experiment == choice.offer.experiment
@@ -289,14 +289,14 @@ fn run(options: Options) -> Report {
   goal = choose_goal(options, favored)
   var findings = List<Finding>()
   for population in merged(options.population) {
-    findings.append(run_study(options.design(stock, favored, population), method))
+    findings.append(run_study(options.study(stock, favored, population), method))
   }
 
   advice = goal.map(wanted => {
     choice = wanted.choose(findings, method)
     experiment = choice.offer.experiment
-    design = options.design(stock, favored, experiment.population)
-    rechecked = if options.csv { none } else { recheck(design, experiment, method) }
+    study = options.study(stock, favored, experiment.population)
+    rechecked = if options.csv { none } else { recheck(study, experiment, method) }
     Advice { goal: wanted, choice, rechecked }
   })
 
@@ -311,13 +311,13 @@ fn run(options: Options) -> Report {
   }
 }
 
-spec fn Options.asks_for(self, design: Design) -> Bool {
-  @population.any(list => list.values.has(design.population))
-    and is_merged(design.generations, @generations)
-    and design.replicates == @replicates
-    and is_merged(design.coverages, @coverage)
-    and design.seed == @seed
-    and design.stock.has_male_crossovers == @male_crossovers
+spec fn Options.asks_for(self, study: Study) -> Bool {
+  @population.any(list => list.values.has(study.population))
+    and is_merged(study.generations, @generations)
+    and study.replicates == @replicates
+    and is_merged(study.coverages, @coverage)
+    and study.seed == @seed
+    and study.stock.has_male_crossovers == @male_crossovers
 }
 
 spec fn is_merged(values: [Amount], lists: [Choices]) -> Bool {

@@ -229,9 +229,9 @@ test "each option reaches the simulation" with scenarios {
   })
 }
 
-// The design that `founders rates --population 6 --generations 3` describes, with no other options.
-fn tiny_design() -> Design {
-  Design {
+// The study that `founders rates --population 6 --generations 3` describes, with no other options.
+fn tiny_study() -> Study {
+  Study {
     stock: make_stock(parse_founders(founders), parse_rates(rates), false),
     favored: [],
     population: 6,
@@ -242,23 +242,20 @@ fn tiny_design() -> Design {
   }
 }
 
-// The report on these designs, made without the command line.
-fn report_on(designs: [Design], method: Method) -> Text {
-  Design { stock, favored, coverages, seed, .. } = designs[0]
-  findings = designs.flat_map(design => run_study(design, method))
+// The report on these studies, made without the command line.
+fn report_on(studies: [Study], method: Method) -> Text {
+  Study { stock, favored, coverages, seed, .. } = studies[0]
+  findings = studies.flat_map(study => run_study(study, method))
   Report { stock, favored, coverages, seed, method, findings }.text()
 }
 
 test "an option that's left out has its default" with scenarios {
-  design = Design {
-    ..tiny_design(),
-    favored: [Favored { marker: 3, advantage: 2.0, dominance: 0.5 }],
-  }
+  study = Study { ..tiny_study(), favored: [Favored { marker: 3, advantage: 2.0, dominance: 0.5 }] }
 
   method = Method { calibration_trials: 400, judged_trials: 200, false_alarms: 0.05, power: 0.8 }
   with_tool(() => {
     expect run_command("founders rates --favor other=2 --population 6 --generations 3").stdout
-      == report_on([design], method)
+      == report_on([study], method)
   })
 }
 
@@ -278,16 +275,10 @@ test "the study is run with exactly the options given, however high or low" with
       Method { calibration_trials: 450, judged_trials: 201, false_alarms: 0.1, power: 0.5 },
     ),
   )
-  var design = Design {
-    ..tiny_design(),
-    generations: [1, 3],
-    replicates,
-    coverages: [coverage],
-    seed,
-  }
+  var study = Study { ..tiny_study(), generations: [1, 3], replicates, coverages: [coverage], seed }
 
-  design.stock.has_male_crossovers = true
-  design.favored = [
+  study.stock.has_male_crossovers = true
+  study.favored = [
     Favored { marker: 3, advantage: 2.0, dominance: 0.25 },
     Favored { marker: 1, advantage: 0.5, dominance: 0.5 },
   ]
@@ -299,7 +290,7 @@ test "the study is run with exactly the options given, however high or low" with
   command += " --false-alarms {method.false_alarms} --power {method.power}"
   with_tool(() => {
     expect run_command(command).stdout
-      == report_on([design, Design { ..design, population: 9 }], method)
+      == report_on([study, Study { ..study, population: 9 }], method)
   })
 }
 

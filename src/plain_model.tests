@@ -3,7 +3,8 @@
 import random { Rng }
 import ./samples { stock_of }
 import ./selection { Favored }
-import ./trial { Design, TrialId, run_trial }
+import ./study { Study }
+import ./trial { TrialId, run_trial }
 
 const founders: List<Text> = ["1101", "0110", "0000", "0011"]
 const flies = 11
@@ -93,8 +94,8 @@ fn plain_trial(edit rng: Rng) -> List<[F64; 3]> {
   })
 }
 
-fn real_trial(design: Design, number: Int) -> List<[F64; 3]> {
-  outcome = run_trial(design, TrialId { purpose: :selection, number }).stages[0]
+fn real_trial(study: Study, number: Int) -> List<[F64; 3]> {
+  outcome = run_trial(study, TrialId { purpose: :selection, number }).stages[0]
   List.filled_by(4, marker => {
     ones = outcome.lines.map(line => line.counts[marker].ones)
     [F64(outcome.scores[0][1][marker].units) / 100.0, F64(ones.sum()), F64(ones.count(n => n == 0))]
@@ -103,7 +104,7 @@ fn real_trial(design: Design, number: Int) -> List<[F64; 3]> {
 
 test "scores, frequencies and losses average the same as a plain model's" {
   set_time_limit(120s)
-  design = Design {
+  study = Study {
     stock: stock_of(
       [("2", 0.0), ("2", 10.0), ("2", 70.0), ("3", 0.0)],
       founders.map(text => text[..]),
@@ -117,7 +118,7 @@ test "scores, frequencies and losses average the same as a plain model's" {
   }
 
   var rng = random.new(2)
-  pairs = List.filled_by(trials, number => (real_trial(design, number), plain_trial(edit rng)))
+  pairs = List.filled_by(trials, number => (real_trial(study, number), plain_trial(edit rng)))
   for marker in 0..4 {
     for measure in 0..3 {
       var total = 0.0, squares = 0.0

@@ -1,7 +1,7 @@
 // Chooses the experiment that a lab should pay for.
 import ./amount { Amount }
 import ./costs { Cost, Experiment, Prices }
-import ./study { Finding, Flags, Method }
+import ./findings { Finding, Flags, Method }
 
 // What a plan has to do.
 pub data Goal {

@@ -1,5 +1,5 @@
 import ./costs { Price }
-import ./study { Tally }
+import ./findings { Tally }
 
 // A target is detected often enough in 3 trials of these 4.
 const method = Method { calibration_trials: 19, judged_trials: 4, false_alarms: 0.05, power: 0.75 }

@@ -5,7 +5,7 @@ import ./neighbors { Role, role_of }
 import ./plan { Choice, Goal, Offer }
 import ./population { Stock }
 import ./selection { Favored }
-import ./study { Finding, Flags, Method, Tally }
+import ./findings { Finding, Flags, Method, Tally }
 import ./thresholds { Share, whole }
 
 const most_carried_shown = 10

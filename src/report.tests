@@ -1,6 +1,6 @@
 import random
 import ./samples { made_up_advice, made_up_comparison, made_up_report, stock_of }
-import ./study { Fate }
+import ./findings { Fate }
 
 test "the whole report, worked out by hand" {
   expect made_up_report().text() == """

@@ -1,14 +1,14 @@
 // Helpers that several modules' tests share.
 import random { Rng }
 import ./costs { Cost, Prices }
+import ./findings { Fate, Finding, Flags, Method, Tally }
 import ./genome { Genome, Marker }
 import ./haplotype { Haplotype, Variant }
 import ./plan { Goal }
 import ./population { Stock }
 import ./report { Advice, Report }
 import ./selection { Favored }
-import ./study { Fate, Finding, Flags, Method, Tally }
-import ./trial { Design }
+import ./study { Study }
 
 // Makes a genome from each marker's chromosome and centimorgans. The markers are m0, m1 and so on.
 pub fn genome_of(places: [(Str, F64)]) -> Genome {
@@ -62,8 +62,8 @@ pub fn stock_of(places: [(Str, F64)], founders: [Str]) -> Stock {
 
 // A small experiment in which m0 is favored, m1 is close beside it with the same founders, m2 is on
 // another chromosome, and no founder has variant 1 at m3.
-pub fn small_design() -> Design {
-  Design {
+pub fn small_study() -> Study {
+  Study {
     stock: stock_of(
       [("2", 0.0), ("2", 0.5), ("3", 0.0), ("3", 30.0)],
       ["1100", "1110", "0000", "0010", "0000", "0010", "0000", "0010"],
@@ -78,9 +78,9 @@ pub fn small_design() -> Design {
 }
 
 // A quick experiment whose 70 markers fill more than one word. Only m66 is favored.
-pub fn wide_design() -> Design {
+pub fn wide_study() -> Study {
   founders: List<Text> = ["01".repeat(35), "10".repeat(35), "0".repeat(70)]
-  Design {
+  Study {
     stock: stock_of(List.filled_by(70, at => ("2", 5.0 * F64(at))), founders.map(text => text[..])),
     favored: [Favored { marker: 66, advantage: 2.0, dominance: 0.5 }],
     population: 12,
@@ -91,9 +91,9 @@ pub fn wide_design() -> Design {
   }
 }
 
-// A report of `small_design` with made-up totals, from 10 trials of 2 lines of 5 flies.
+// A report of `small_study` with made-up totals, from 10 trials of 2 lines of 5 flies.
 pub fn made_up_report() -> Report {
-  design = small_design()
+  study = small_study()
   selection = Tally {
     fates: [fate(50, 180, 1, 12), fate(52, 170, 2, 9), fate(100, 98, 3, 4), fate(0, 0, 20, 0)],
     flags: [
@@ -108,8 +108,8 @@ pub fn made_up_report() -> Report {
   }
 
   Report {
-    stock: design.stock,
-    favored: design.favored,
+    stock: study.stock,
+    favored: study.favored,
     coverages: [30],
     seed: 7,
     method: Method { calibration_trials: 19, judged_trials: 10, false_alarms: 0.1, power: 0.875 },

@@ -4,7 +4,8 @@ part proofs/thresholds
 import parallel
 import ./amount { Amount }
 import ./reads { Score }
-import ./trial { Design, Trial, TrialId, run_trial }
+import ./study { Study }
+import ./trial { Trial, TrialId, run_trial }
 
 pub type Share = Decimal(6) where 0 < it < 1, "has to be above 0 and below 1"
 
@@ -43,18 +44,18 @@ spec fn is_high_enough(threshold: Score, peaks: [Score], false_alarms: Share) ->
 // A threshold for each stage, depth and number of lines. Only `calibrate` can make one.
 pub type Thresholds { by_stage: List<List<List<Score>>> }
 
-pub fn calibrate(design: Design, trials: Amount, false_alarms: Share) -> Thresholds {
+pub fn calibrate(study: Study, trials: Amount, false_alarms: Share) -> Thresholds {
   require trials >= fewest_trials(false_alarms)
   claim before pick_threshold(peaks, rate) { peaks.size == trials and rate == false_alarms }
 
   peaks = parallel.filled_by(trials, number => {
-    peaks_of(run_trial(design, TrialId { purpose: :calibration, number }))
+    peaks_of(run_trial(study, TrialId { purpose: :calibration, number }))
   })
 
   Thresholds {
-    by_stage: List.filled_by(design.generations.size, stage => {
-      List.filled_by(design.coverages.size, depth => {
-        List.filled_by(design.replicates, at => {
+    by_stage: List.filled_by(study.generations.size, stage => {
+      List.filled_by(study.coverages.size, depth => {
+        List.filled_by(study.replicates, at => {
           pick_threshold(peaks.map(trial => trial[stage][depth][at]), false_alarms)
         })
       })

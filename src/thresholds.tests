@@ -1,4 +1,4 @@
-import ./samples { small_design }
+import ./samples { small_study }
 
 fn one_to(last: Int) -> List<Score> { List.filled_by(last, at => Score.units(100 * (last - at))) }
 
@@ -28,14 +28,14 @@ test "if any one of the neutral trials is the one judged, few enough raise a fal
 }
 
 test "the advantages have no effect on the thresholds" {
-  neutral = Design { ..small_design(), favored: [] }
-  expect calibrate(small_design(), 19, 0.05) == calibrate(neutral, 19, 0.05)
+  neutral = Study { ..small_study(), favored: [] }
+  expect calibrate(small_study(), 19, 0.05) == calibrate(neutral, 19, 0.05)
 }
 
 test "a score that only equals the threshold isn't flagged" {
   // Every score is 0 when the founders are all alike.
-  var design = small_design()
-  design.stock.founders.truncate(1)
-  trial = run_trial(design, TrialId { purpose: :selection, number: 0 })
-  expect calibrate(design, 19, 0.05).judge(trial, 1, 0, 4) == [false, false, false, false]
+  var study = small_study()
+  study.stock.founders.truncate(1)
+  trial = run_trial(study, TrialId { purpose: :selection, number: 0 })
+  expect calibrate(study, 19, 0.05).judge(trial, 1, 0, 4) == [false, false, false, false]
 }

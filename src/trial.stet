@@ -2,23 +2,10 @@
 import random
 import ./amount { Amount }
 import ./line { Census, breed_line, keeps_losses }
-import ./population { PopulationSize, Stock }
 import ./reads { Evidence, Score, sequence }
 import ./scoresheet { Scoresheet }
-import ./selection { Favored, targets_among }
-
-pub data Design {
-  stock: Stock,
-  favored: List<Favored>,
-  population: PopulationSize,
-  // The generations at which the experiment might end, in rising order. A stage is an index here.
-  generations: List<Amount>,
-  // The most lines to try. Each trial is also scored with every smaller number.
-  replicates: Amount,
-  // The numbers of reads with which the same lines might be sequenced. A depth is an index here.
-  coverages: List<Amount>,
-  seed: Int,
-}
+import ./selection { targets_among }
+import ./study { Study }
 
 pub type Purpose =
   | calibration  // has no advantage, and sets the thresholds
@@ -71,18 +58,18 @@ spec fn follows(earlier: [Census], later: [Census]) -> Bool {
   earlier.size == later.size and every line, census in earlier { keeps_losses(census, later[line]) }
 }
 
-pub fn run_trial(design: Design, id: TrialId) -> Trial {
+pub fn run_trial(study: Study, id: TrialId) -> Trial {
   claim result.id == id
-  claim result.founded.size == design.replicates and result.stages.size == design.generations.size
+  claim result.founded.size == study.replicates and result.stages.size == study.generations.size
 
   // The counts that a trial hands on total twice the population, and no lost variant returns.
-  claim result.has_sound_counts(design.population)
-  claim every start in result.founded { start.counts.size == design.stock.genome.markers.size }
+  claim result.has_sound_counts(study.population)
+  claim every start in result.founded { start.counts.size == study.stock.genome.markers.size }
 
   // Calibration and control trials are neutral.
   claim before breed_line(_, favored, _, _, _) {
     if id.purpose == :selection {
-      identical(favored, design.favored[..])
+      identical(favored, study.favored[..])
     } else {
       favored.is_empty()
     }
@@ -93,44 +80,44 @@ pub fn run_trial(design: Design, id: TrialId) -> Trial {
     every marker: Size {
       must_rise.has(marker)
         == (id.purpose == :selection
-          and design.favored.any(variant => variant.marker == marker and variant.advantage > 0.0))
+          and study.favored.any(variant => variant.marker == marker and variant.advantage > 0.0))
     }
   }
 
-  // Every line is bred and sequenced as the design says.
+  // Every line is bred and sequenced as the study says.
   claim before breed_line(stock, _, size, _, _) {
-    identical(stock, design.stock) and size == design.population
+    identical(stock, study.stock) and size == study.population
   }
 
-  claim before sequence(_, coverage, _) { design.coverages.has(coverage) }
+  claim before sequence(_, coverage, _) { study.coverages.has(coverage) }
 
   // Each depth's scores are from reads that were drawn at its own coverage.
-  claim every depth, coverage in design.coverages { result.was_sequenced_at(depth, coverage) }
+  claim every depth, coverage in study.coverages { result.was_sequenced_at(depth, coverage) }
 
   // Comparing generations or coverages breeds no extra lines.
-  claim breed_line.calls.size == design.replicates
+  claim breed_line.calls.size == study.replicates
 
   // The first random stream that's opened is this trial's own, and it seeds all of the lines.
   claim before random.stream(seed, index) {
-    random.stream called or (seed == design.seed and index == id.stream())
+    random.stream called or (seed == study.seed and index == id.stream())
   }
 
-  favored = if id.purpose == :selection { design.favored[..] } else { design.favored[..0] }
-  generations = List.filled_by(design.generations.size + 1, at => if at == 0 {
+  favored = if id.purpose == :selection { study.favored[..] } else { study.favored[..0] }
+  generations = List.filled_by(study.generations.size + 1, at => if at == 0 {
     0
   } else {
-    Int(design.generations[at - 1])
+    Int(study.generations[at - 1])
   })
 
-  var trial = Trial { id, founded: [], stages: design.generations.map(_ => Outcome {}) }
-  var line_seeds = random.stream(design.seed, id.stream())
-  seeds = List.filled_by(design.replicates, _ => line_seeds.next())
+  var trial = Trial { id, founded: [], stages: study.generations.map(_ => Outcome {}) }
+  var line_seeds = random.stream(study.seed, id.stream())
+  seeds = List.filled_by(study.replicates, _ => line_seeds.next())
   for seed in seeds {
     // The lines so far have sound counts, and `breed_line` vouches for each new one.
-    invariant trial.has_sound_counts(design.population)
+    invariant trial.has_sound_counts(study.population)
 
     var breeding = random.stream(seed, -1)
-    var censuses = breed_line(design.stock, favored, design.population, generations, edit breeding)
+    var censuses = breed_line(study.stock, favored, study.population, generations, edit breeding)
     trial.founded.push(censuses.remove(0))
     spec before = trial.stages
     spec ends = censuses
@@ -145,12 +132,12 @@ pub fn run_trial(design: Design, id: TrialId) -> Trial {
   }
 
   targets = targets_among(favored)
-  for depth, coverage in design.coverages {
+  for depth, coverage in study.coverages {
     // Each earlier coverage has its scores in its own place, so this one's go at `depth`.
-    invariant every done in 0..depth { trial.was_sequenced_at(done, design.coverages[done]) }
+    invariant every done in 0..depth { trial.was_sequenced_at(done, study.coverages[done]) }
     invariant every outcome in trial.stages { outcome.scores.size == depth }
 
-    trial.add_depth(trial.score_lines(design, seeds, coverage, targets))
+    trial.add_depth(trial.score_lines(study, seeds, coverage, targets))
   }
 
   trial
@@ -180,7 +167,7 @@ spec fn Trial.was_sequenced_at(self, depth: Int, coverage: Amount) -> Bool {
 // n + 1 lines.
 fn Trial.score_lines(
   self,
-  design: Design,
+  study: Study,
   seeds: [u64],
   coverage: Amount,
   targets: [Size],
@@ -191,11 +178,11 @@ fn Trial.score_lines(
   claim before sequence(_, drawn, _) { drawn == coverage }
   claim before Evidence.add(_, _, _, scored) { scored == coverage }
 
-  var sheets = @stages.map(_ => Scoresheet(design.stock.genome.markers.size, targets))
+  var sheets = @stages.map(_ => Scoresheet(study.stock.genome.markers.size, targets))
   for line, seed in seeds {
     before = read_pool(@founded[line], coverage, seed, 0)
     for stage, edit sheet in sheets {
-      after = read_pool(@stages[stage].lines[line], coverage, seed, design.generations[stage])
+      after = read_pool(@stages[stage].lines[line], coverage, seed, study.generations[stage])
       sheet.add_line(before, after, coverage)
     }
   }

@@ -1,23 +1,24 @@
-import ./samples { fits_chance, small_design, stock_of }
-import ./study { Method, run_study }
+import ./findings { Method, run_study }
+import ./samples { fits_chance, small_study, stock_of }
+import ./selection { Favored }
 
-fn first_trial(design: Design, purpose: Purpose) -> Trial {
-  run_trial(design, TrialId { purpose, number: 0 })
+fn first_trial(study: Study, purpose: Purpose) -> Trial {
+  run_trial(study, TrialId { purpose, number: 0 })
 }
 
 test "only a selection trial is changed by the advantages" {
   purpose = each(Purpose.all)
-  neutral = first_trial(Design { ..small_design(), favored: [] }, purpose)
-  expect (first_trial(small_design(), purpose) == neutral) == (purpose != :selection)
+  neutral = first_trial(Study { ..small_study(), favored: [] }, purpose)
+  expect (first_trial(small_study(), purpose) == neutral) == (purpose != :selection)
 }
 
 test "no line is shared between trials, seeds or replicates" {
   var histories = Set<List<Int>>()
   for seed in 1..=2 {
-    design = Design { ..small_design(), favored: [], population: 500, seed }
+    study = Study { ..small_study(), favored: [], population: 500, seed }
     for purpose in Purpose.all {
       for number in 0..3 {
-        trial = run_trial(design, TrialId { purpose, number })
+        trial = run_trial(study, TrialId { purpose, number })
         for at, start in trial.founded {
           histories.add((start.counts + trial.stages[1].lines[at].counts).map(count => count.ones))
         }
@@ -34,8 +35,8 @@ test "no line comes again in any trial of the next seed" {
 
   // Each founder has a marker of its own, so lines that were founded apart have different counts.
   founders = List.filled_by(8, at => "{"0".repeat(at)}1{"0".repeat(7 - at)}")
-  design = Design {
-    ..small_design(),
+  study = Study {
+    ..small_study(),
     stock: stock_of(List.filled(8, ("2", 0.0)), founders.map(text => text[..])),
     favored: [],
     population: 500,
@@ -48,7 +49,7 @@ test "no line comes again in any trial of the next seed" {
   for seed in seeds {
     for purpose in Purpose.all {
       for number in 0..50 {
-        trial = run_trial(Design { ..design, seed }, TrialId { purpose, number })
+        trial = run_trial(Study { ..study, seed }, TrialId { purpose, number })
         for start in trial.founded { foundings.add(start.counts.map(count => count.ones)) }
       }
     }
@@ -58,15 +59,15 @@ test "no line comes again in any trial of the next seed" {
 }
 
 test "asking for fewer stages or replicates doesn't change the rest" {
-  full = first_trial(small_design(), :selection)
-  part = first_trial(Design { ..small_design(), generations: [8], replicates: 2 }, :selection)
+  full = first_trial(small_study(), :selection)
+  part = first_trial(Study { ..small_study(), generations: [8], replicates: 2 }, :selection)
   expect part.stages[0].scores[0] == full.stages[1].scores[0][..2]
 }
 
 test "each depth has the lines and the scores that it has alone" {
   (depth, coverage) = each((0, Amount(1)), (1, 7), (2, 30))
-  all = first_trial(Design { ..small_design(), coverages: [1, 7, 30] }, :selection)
-  alone = first_trial(Design { ..small_design(), coverages: [coverage] }, :selection)
+  all = first_trial(Study { ..small_study(), coverages: [1, 7, 30] }, :selection)
+  alone = first_trial(Study { ..small_study(), coverages: [coverage] }, :selection)
   expect all.founded == alone.founded
   for stage, outcome in all.stages {
     expect alone.stages[stage] == Outcome { lines: outcome.lines, scores: [outcome.scores[depth]] }
@@ -74,7 +75,7 @@ test "each depth has the lines and the scores that it has alone" {
 }
 
 test "with deep reads, a score compares generation 0 with its own stage in the lines so far" {
-  trial = first_trial(Design { ..small_design(), replicates: 2, coverages: [60_000] }, :selection)
+  trial = first_trial(Study { ..small_study(), replicates: 2, coverages: [60_000] }, :selection)
   for outcome in trial.stages {
     var exact = Evidence {}
     for at, end in outcome.lines {
@@ -91,7 +92,7 @@ fn reads_differ(trial: Trial, stage: Size) -> Bool { trial.stages[stage].scores[
 
 // Neutral trials of one line of two flies, with one read of one marker at generations 0, 1 and 2.
 fn one_read_trials() -> List<Trial> {
-  design = Design {
+  study = Study {
     stock: stock_of([("2", 0.0)], ["0", "1"]),
     favored: [],
     population: 2,
@@ -101,7 +102,7 @@ fn one_read_trials() -> List<Trial> {
     seed: 1,
   }
 
-  List.filled_by(8000, number => run_trial(design, TrialId { purpose: :control, number }))
+  List.filled_by(8000, number => run_trial(study, TrialId { purpose: :control, number }))
 }
 
 // How many of such a line's four haplotypes had variant 1 in each generation.
@@ -129,18 +130,18 @@ test "the reads are drawn independently of the founders that a line was given" {
 
 // Sequences a trial's lines again, and returns each one's reads at the start and at this stage.
 fn reads_of(
-  design: Design,
+  study: Study,
   trial: Trial,
   stage: Size,
   coverage: Amount,
 ) -> List<(List<Int>, List<Int>)> {
-  var seeds = random.stream(design.seed, trial.id.stream())
-  List.filled_by(design.replicates, line => {
+  var seeds = random.stream(study.seed, trial.id.stream())
+  List.filled_by(study.replicates, line => {
     seed = seeds.next()
     end = trial.stages[stage].lines[line]
     (
       read_pool(trial.founded[line], coverage, seed, 0),
-      read_pool(end, coverage, seed, design.generations[stage]),
+      read_pool(end, coverage, seed, study.generations[stage]),
     )
   })
 }
@@ -157,7 +158,7 @@ test "a high score flags a target just if its reads rose, and any other marker e
 ) {
   // The founders pit the markers against each other. Few flies and reads and a low threshold give
   // many high scores of each sign, where the lines disagree or the reads belie the true counts.
-  design = Design {
+  study = Study {
     stock: stock_of(List.filled(4, ("2", 0.0)), ["1010", "0101", "0110"]),
     favored: [3, 2, 1].map(marker => Favored {
       marker,
@@ -173,9 +174,9 @@ test "a high score flags a target just if its reads rose, and any other marker e
 
   method = Method { calibration_trials: 9, judged_trials: 12, false_alarms: 0.9, power: 0.5 }
   for purpose in [Purpose.selection, :control] {
-    trials = List.filled_by(12, number => run_trial(design, TrialId { purpose, number }))
-    for index, finding in run_study(design, method) {
-      reads = trials.map(trial => reads_of(design, trial, index / 2, finding.coverage))
+    trials = List.filled_by(12, number => run_trial(study, TrialId { purpose, number }))
+    for index, finding in run_study(study, method) {
+      reads = trials.map(trial => reads_of(study, trial, index / 2, finding.coverage))
       tally = if purpose == :selection { finding.selection } else { finding.control }
       for at, flags in tally.flags {
         for marker, flagged in flags.by_marker {

@@ -1,4 +1,4 @@
-import ./samples { fits_chance, small_design, wide_design }
+import ./samples { fits_chance, small_study, wide_study }
 
 const method = Method { calibration_trials: 19, judged_trials: 40, false_alarms: 0.05, power: 0.8 }
 
@@ -21,12 +21,12 @@ test "a detection rate that's a fraction of a trial short isn't enough" {
 }
 
 test "the tallies match a plain count of the same trials" {
-  design = small_design()
+  study = small_study()
   purpose = each(Purpose.control, Purpose.selection)
-  trials = List.filled_by(40, number => run_trial(design, TrialId { purpose, number }))
+  trials = List.filled_by(40, number => run_trial(study, TrialId { purpose, number }))
   neutral =
-    List.filled_by(19, number => run_trial(design, TrialId { purpose: :calibration, number }))
-  for stage, finding in run_study(design, method) {
+    List.filled_by(19, number => run_trial(study, TrialId { purpose: :calibration, number }))
+  for stage, finding in run_study(study, method) {
     expect (finding.population, finding.generations) == (30, [3, 8][stage])
     tally = if purpose == :control { finding.control } else { finding.selection }
     for at in 0..4 {
@@ -53,20 +53,14 @@ test "the tallies match a plain count of the same trials" {
 }
 
 test "each of many trials is used once" {
-  design = Design {
-    ..small_design(),
-    population: 4,
-    generations: [1],
-    replicates: 2,
-    coverages: [12],
-  }
+  study = Study { ..small_study(), population: 4, generations: [1], replicates: 2, coverages: [12] }
 
   many = Method { ..method, calibration_trials: 2999, judged_trials: 3001, false_alarms: 0.002 }
-  finding = run_study(design, many)[0]
-  expect finding.thresholds[1] == peaks(design, :calibration, 2999).sorted().reversed()[5]
+  finding = run_study(study, many)[0]
+  expect finding.thresholds[1] == peaks(study, :calibration, 2999).sorted().reversed()[5]
 
   ends = List
-    .filled_by(3001, number => run_trial(design, TrialId { purpose: :selection, number }))
+    .filled_by(3001, number => run_trial(study, TrialId { purpose: :selection, number }))
     .flat_map(trial => trial.stages[0].lines)
   expect finding.selection.fates.map(fate => fate.ones_at_end)
     == List.filled_by(4, marker => ends.sum(line => line.counts[marker].ones))
@@ -75,20 +69,20 @@ test "each of many trials is used once" {
 test "thresholds and alarms go by every marker, at any rate of false alarms" {
   // Of 199 neutral peaks and one more, 1% is the highest two.
   (false_alarms, rank) = each((Share(0.005), 1), (0.01, 2), (0.049, 9), (0.05, 10), (0.5, 100))
-  design = wide_design()
-  finding = run_study(design, Method { ..method, calibration_trials: 199, false_alarms })[0]
-  threshold = peaks(design, :calibration, 199).sorted().reversed()[rank - 1]
+  study = wide_study()
+  finding = run_study(study, Method { ..method, calibration_trials: 199, false_alarms })[0]
+  threshold = peaks(study, :calibration, 199).sorted().reversed()[rank - 1]
   expect finding.thresholds[1] == threshold
   expect finding.control.flags[1].at_all
-    == peaks(design, :control, 40).count(peak => peak > threshold)
+    == peaks(study, :control, 40).count(peak => peak > threshold)
   expect finding.selection.flags[1].at_all
-    == peaks(design, :selection, 40).count(peak => peak > threshold)
+    == peaks(study, :selection, 40).count(peak => peak > threshold)
 }
 
 // Each trial's highest score, with two lines.
-fn peaks(design: Design, purpose: Purpose, trials: Amount) -> List<Score> {
+fn peaks(study: Study, purpose: Purpose, trials: Amount) -> List<Score> {
   List.filled_by(trials, number => {
-    run_trial(design, TrialId { purpose, number }).stages[0].scores[0][1].max() else panic("empty")
+    run_trial(study, TrialId { purpose, number }).stages[0].scores[0][1].max() else panic("empty")
   })
 }
 
@@ -96,16 +90,16 @@ test "controls raise false alarms at the rate asked for" {
   // Each study judges one control, so that every alarm is against a threshold of its own.
   var alarms = 0
   for seed in 0..1000 {
-    design = Design { ..small_design(), population: 10, generations: [3], replicates: 2, seed }
+    study = Study { ..small_study(), population: 10, generations: [3], replicates: 2, seed }
     quick = Method { ..method, calibration_trials: 9, judged_trials: 1, false_alarms: 0.2 }
-    alarms += run_study(design, quick)[0].control.flags[1].at_all
+    alarms += run_study(study, quick)[0].control.flags[1].at_all
   }
 
   expect fits_chance(alarms, 1000, 0.2)
 }
 
 test "more lines find a favored variant and its neighbor, but not an unlinked marker" {
-  flags = run_study(small_design(), Method { ..method, calibration_trials: 99 })[1].selection.flags
+  flags = run_study(small_study(), Method { ..method, calibration_trials: 99 })[1].selection.flags
   expect flags[0].by_marker[0] < flags[3].by_marker[0]
   expect flags[3].by_marker[0] >= 30 and flags[3].by_marker[1] >= 30
   expect flags[3].by_marker[2] <= 4 and flags[3].by_marker[3] == 0
@@ -113,10 +107,10 @@ test "more lines find a favored variant and its neighbor, but not an unlinked ma
 
 test "a recheck finds what a whole study with the next seed does" {
   (seed, next) = each((1, 2), (-1, 0), (Int.min_value(), Int.min_value() + 1), (Int.max_value(), 0))
-  design = Design { ..small_design(), population: 10, replicates: 3, coverages: [5, 30], seed }
-  for finding in run_study(Design { ..design, seed: next }, method) {
+  study = Study { ..small_study(), population: 10, replicates: 3, coverages: [5, 30], seed }
+  for finding in run_study(Study { ..study, seed: next }, method) {
     for at, flags in finding.selection.flags {
-      expect recheck(design, finding.experiment(at + 1), method) == flags
+      expect recheck(study, finding.experiment(at + 1), method) == flags
     }
   }
 }
