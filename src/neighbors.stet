@@ -2,8 +2,8 @@
 import ./genome { Marker }
 import ./selection { Favored }
 
-// A linked marker is a neutral one that shares a chromosome with a variant whose advantage is above
-// 0. It names the nearest such variant on the map.
+// A linked marker is a neutral one that shares a chromosome with a target. It names the nearest
+// target on the map.
 pub type Role = favored | linked(neighbor: Size, centimorgans: F64) | unlinked
 
 pub fn role_of(marker: Size, markers: [Marker], favored: [Favored]) -> Role {
@@ -22,7 +22,7 @@ pub fn role_of(marker: Size, markers: [Marker], favored: [Favored]) -> Role {
   if favored.any(variant => variant.marker == marker) { return :favored }
   here = markers[marker]
   nearest = favored
-      .filter(variant => variant.advantage > 0.0)
+      .filter(variant => variant.is_target())
       .filter(variant => markers[variant.marker].chromosome == here.chromosome)
       .min_by(variant => distance(here, markers[variant.marker]))
     else return :unlinked

@@ -15,14 +15,17 @@ pub fn Favored.fitness(self, copies: Int) -> F64 {
   }
 }
 
-// The targets are the markers whose advantage is above 0.
+// A target is a variant that an experiment sets out to detect, and that can carry others along.
+pub fn Favored.is_target(self) -> Bool { @advantage > 0.0 }
+
+// Returns the targets' markers.
 pub fn targets_among(favored: [Favored]) -> List<Size> {
   claim every marker: Size {
     result.has(marker)
       == favored.any(variant => variant.marker == marker and variant.advantage > 0.0)
   }
 
-  favored.filter(variant => variant.advantage > 0.0).map(variant => variant.marker)
+  favored.filter(variant => variant.is_target()).map(variant => variant.marker)
 }
 
 // Rejection is the fastest way to draw a parent when fitnesses are close, and then it takes little
