@@ -63,6 +63,7 @@ fn read_at_once(count: Count, coverage: Amount, edit rng: Rng) -> Int {
 
 // What some replicate lines together say about one marker. Each line is a 2 by 2 table of variant
 // against generation, and these are the sums that the Cochran-Mantel-Haenszel test takes of them.
+// Keep both as floats: with an Int here, the loop that scores every marker isn't vectorized.
 pub data Evidence { excess: F64 = 0.0, variance: F64 = 0.0 }
 
 // Adds a line that had this many reads of variant 1 before and after breeding.

@@ -5,7 +5,9 @@ import ./reads { Evidence, Score }
 pub type Scoresheet {
   // These markers score 0 unless their reads rose, so that they can't be above any threshold.
   targets: [Size],
-  gains: List<Int>,          // for each target
+  // How far each target's reads rose. Its `Evidence.excess` is half of this, but that's a float,
+  // and whether a target rose is decided and proved in whole numbers.
+  gains: List<Int>,
   evidence: List<Evidence>,  // for each marker
   // `scores[n]` has each marker's score from the first n + 1 lines.
   scores: List<List<Score>> = [],
