@@ -20,8 +20,8 @@ pub fn write_csv(report: Report, add: fn([u8]) fails io.Error) {
   out.write_row(columns)
   for number, finding in report.findings {
     (lines, haplotypes) = (report.lines_bred(finding), report.haplotypes_bred(finding))
-    for at, threshold in finding.thresholds {
-      purchase = purchase_cells(report, number, at + 1)
+    for replicates in 1..=finding.thresholds.most() {
+      purchase = purchase_cells(report, number, replicates)
       for index, marker in markers {
         fate = finding.selection.fates[index]
         role: List<Text> = match roles[index] {
@@ -37,13 +37,13 @@ pub fn write_csv(report: Report, add: fn([u8]) fails io.Error) {
         design: List<Text> = [
           "{finding.population}",
           "{finding.generations}",
-          "{at + 1}",
-          "{threshold}",
+          "{replicates}",
+          "{finding.thresholds.at(replicates)}",
         ]
         place: List<Text> = [marker.name, marker.chromosome, "{marker.position}"]
         shares = [
-          ratio(finding.selection.flags[at].by_marker[index], trials),
-          ratio(finding.control.flags[at].by_marker[index], trials),
+          ratio(finding.selection.flags.at(replicates).by_marker[index], trials),
+          ratio(finding.control.flags.at(replicates).by_marker[index], trials),
           ratio(fate.ones_at_start, haplotypes),
           ratio(fate.ones_at_end, haplotypes),
           ratio(fate.fixed, lines),

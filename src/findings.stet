@@ -1,6 +1,7 @@
 // Runs all of a study's trials, and adds up what they found.
 import parallel
 import ./amount { Amount }
+import ./by_replicates { ByReplicates }
 import ./costs { Experiment }
 import ./reads { Score }
 import ./study { Study }
@@ -30,17 +31,15 @@ pub data Fate {
 // How many trials flagged each marker, and how many flagged any.
 pub data Flags { by_marker: List<Int>, at_all: Int = 0 }
 
-// The totals of one purpose's trials at one stage and depth. `flags[n]` is for the first n + 1
-// lines.
-pub data Tally { fates: List<Fate>, flags: List<Flags> }
+// The totals of one purpose's trials at one stage and depth.
+pub data Tally { fates: List<Fate>, flags: ByReplicates<Flags> }
 
-// The results for one population size, number of generations and coverage. `thresholds[n]` is for
-// n + 1 lines.
+// The results for one population size, number of generations and coverage.
 pub data Finding {
   population: Amount,
   generations: Amount,
   coverage: Amount,
-  thresholds: List<Score>,
+  thresholds: ByReplicates<Score>,
   selection: Tally,
   control: Tally,
 }
@@ -82,7 +81,10 @@ pub fn run_study(study: Study, method: Method) -> List<Finding> {
         population: study.population,
         generations,
         coverage,
-        thresholds: List.filled_by(study.replicates, at => thresholds.at(stage, depth, at + 1)),
+        thresholds: ByReplicates.filled_by(
+          study.replicates,
+          replicates => thresholds.at(stage, depth, replicates),
+        ),
         selection: selection[stage][depth],
         control: control[stage][depth],
       })
@@ -137,7 +139,7 @@ pub fn recheck(study: Study, experiment: Experiment, method: Method) -> Flags {
 
   thresholds = calibrate(fresh, method.calibration_trials, method.false_alarms)
   tallies = judge_trials(fresh, thresholds, :selection, method.judged_trials)
-  tallies[0][0].flags[experiment.replicates - 1]
+  tallies[0][0].flags.at(experiment.replicates)
 }
 
 spec fn is_retrial(tried: Study, studied: Study, experiment: Experiment) -> Bool {
@@ -166,7 +168,9 @@ fn judge_trials(
   markers = study.stock.genome.markers.size
   empty = Tally {
     fates: List.filled(markers, Fate {}),
-    flags: List.filled(study.replicates, Flags { by_marker: List.filled(markers, 0) }),
+    flags: ByReplicates.filled_by(study.replicates, _ => Flags {
+      by_marker: List.filled(markers, 0),
+    }),
   }
 
   parallel.fold(
@@ -201,19 +205,24 @@ fn Tally.add_trial(edit self, trial: Trial, stage: Size, depth: Size, thresholds
     }
   }
 
-  for at, edit flags in @flags {
-    flagged = thresholds.judge(trial, stage, depth, at + 1)
-    for marker, is_flagged in flagged { flags.by_marker[marker] += Int(is_flagged) }
-    flags.at_all += Int(flagged.has(true))
+  for replicates in 1..=@flags.most() {
+    @flags.at(replicates).add_trial(thresholds.judge(trial, stage, depth, replicates))
   }
 }
 
 fn Tally.merge(edit self, other: Tally) {
   for marker, edit fate in @fates { fate.merge(other.fates[marker]) }
-  for at, edit flags in @flags {
-    for marker, edit trials in flags.by_marker { trials += other.flags[at].by_marker[marker] }
-    flags.at_all += other.flags[at].at_all
-  }
+  for replicates in 1..=@flags.most() { @flags.at(replicates).merge(other.flags.at(replicates)) }
+}
+
+fn Flags.add_trial(edit self, flagged: [Bool]) {
+  for marker, is_flagged in flagged { @by_marker[marker] += Int(is_flagged) }
+  @at_all += Int(flagged.has(true))
+}
+
+fn Flags.merge(edit self, other: Flags) {
+  for marker, edit trials in @by_marker { trials += other.by_marker[marker] }
+  @at_all += other.at_all
 }
 
 fn Fate.merge(edit self, other: Fate) {
@@ -229,18 +238,24 @@ pub fn Tally.replicates_needed(self, marker: Size, method: Method) -> Int? {
   claim @needs(marker, method, result)
 
   fewest_detections = (method.power.units * method.judged_trials).ceil_div(whole)
-  last_short = @flags.find_last_where(flags => flags.by_marker[marker] < fewest_detections) else -1
-  if last_short + 1 < @flags.size { last_short + 2 } else { none }
+  var needed: Int? = none
+  for replicates in reverse 1..=@flags.most() {
+    if @flags.at(replicates).by_marker[marker] < fewest_detections { break }
+    needed = replicates
+  }
+
+  needed
 }
 
 // Whether `answer` is the right number of replicates for this marker.
 pub spec fn Tally.needs(self, marker: Size, method: Method, answer: Int?) -> Bool {
-  if answer is some(lines) {
-    1 <= lines <= @flags.size
-      and (every at in lines - 1..@flags.size { @flags[at].has_power(marker, method) })
-      and (lines == 1 or not @flags[lines - 2].has_power(marker, method))
+  most = @flags.most()
+  if answer is some(needed) {
+    1 <= needed <= most
+      and (every replicates in needed..=most { @flags.at(replicates).has_power(marker, method) })
+      and (needed == 1 or not @flags.at(needed - 1).has_power(marker, method))
   } else {
-    @flags.size == 0 or not @flags[@flags.size - 1].has_power(marker, method)
+    most == 0 or not @flags.at(most).has_power(marker, method)
   }
 }
 

@@ -3,7 +3,8 @@ import ./samples { fits_chance, small_study, wide_study }
 const method = Method { calibration_trials: 19, judged_trials: 40, false_alarms: 0.05, power: 0.8 }
 
 fn needed(detections: [Int]) -> Int? {
-  tally = Tally { fates: [], flags: detections.map(trials => Flags { by_marker: [trials] }) }
+  flags = ByReplicates { values: detections.map(trials => Flags { by_marker: [trials] }) }
+  tally = Tally { fates: [], flags }
   tally.replicates_needed(0, method)
 }
 
@@ -15,7 +16,8 @@ test "the replicates needed are the fewest from which the power is always reache
 }
 
 test "a detection rate that's a fraction of a trial short isn't enough" {
-  tally = Tally { fates: [], flags: [32, 33].map(trials => Flags { by_marker: [0, trials] }) }
+  flags = ByReplicates { values: [32, 33].map(trials => Flags { by_marker: [0, trials] }) }
+  tally = Tally { fates: [], flags }
   expect tally.replicates_needed(1, Method { ..method, power: 0.800001 }) == 2
   expect tally.replicates_needed(1, Method { ..method, power: 0.825001 }) is none
 }
@@ -29,13 +31,13 @@ test "the tallies match a plain count of the same trials" {
   for stage, finding in run_study(study, method) {
     expect (finding.population, finding.generations) == (30, [3, 8][stage])
     tally = if purpose == :control { finding.control } else { finding.selection }
-    for at in 0..4 {
+    for replicates in 1..=4 {
       // At 5%, 19 neutral trials make their very highest score the threshold.
-      threshold =
-        neutral.flat_map(trial => trial.stages[stage].scores[0][at]).max() else panic("empty")
-      expect finding.thresholds[at] == threshold
-      scores = trials.map(trial => trial.stages[stage].scores[0][at])
-      expect tally.flags[at] == Flags {
+      threshold = neutral.flat_map(trial => trial.stages[stage].scores[0].at(replicates)).max()
+        else panic("empty")
+      expect finding.thresholds.at(replicates) == threshold
+      scores = trials.map(trial => trial.stages[stage].scores[0].at(replicates))
+      expect tally.flags.at(replicates) == Flags {
         by_marker: List.filled_by(4, marker => scores.count(row => row[marker] > threshold)),
         at_all: scores.count(row => row.any(score => score > threshold)),
       }
@@ -57,7 +59,7 @@ test "each of many trials is used once" {
 
   many = Method { ..method, calibration_trials: 2999, judged_trials: 3001, false_alarms: 0.002 }
   finding = run_study(study, many)[0]
-  expect finding.thresholds[1] == peaks(study, :calibration, 2999).sorted().reversed()[5]
+  expect finding.thresholds.at(2) == peaks(study, :calibration, 2999).sorted().reversed()[5]
 
   ends = List
     .filled_by(3001, number => run_trial(study, TrialId { purpose: :selection, number }))
@@ -72,17 +74,18 @@ test "thresholds and alarms go by every marker, at any rate of false alarms" {
   study = wide_study()
   finding = run_study(study, Method { ..method, calibration_trials: 199, false_alarms })[0]
   threshold = peaks(study, :calibration, 199).sorted().reversed()[rank - 1]
-  expect finding.thresholds[1] == threshold
-  expect finding.control.flags[1].at_all
+  expect finding.thresholds.at(2) == threshold
+  expect finding.control.flags.at(2).at_all
     == peaks(study, :control, 40).count(peak => peak > threshold)
-  expect finding.selection.flags[1].at_all
+  expect finding.selection.flags.at(2).at_all
     == peaks(study, :selection, 40).count(peak => peak > threshold)
 }
 
 // Each trial's highest score, with two lines.
 fn peaks(study: Study, purpose: Purpose, trials: Amount) -> List<Score> {
   List.filled_by(trials, number => {
-    run_trial(study, TrialId { purpose, number }).stages[0].scores[0][1].max() else panic("empty")
+    run_trial(study, TrialId { purpose, number }).stages[0].scores[0].at(2).max()
+      else panic("empty")
   })
 }
 
@@ -92,7 +95,7 @@ test "controls raise false alarms at the rate asked for" {
   for seed in 0..1000 {
     study = Study { ..small_study(), population: 10, generations: [3], replicates: 2, seed }
     quick = Method { ..method, calibration_trials: 9, judged_trials: 1, false_alarms: 0.2 }
-    alarms += run_study(study, quick)[0].control.flags[1].at_all
+    alarms += run_study(study, quick)[0].control.flags.at(2).at_all
   }
 
   expect fits_chance(alarms, 1000, 0.2)
@@ -100,17 +103,18 @@ test "controls raise false alarms at the rate asked for" {
 
 test "more lines find a favored variant and its neighbor, but not an unlinked marker" {
   flags = run_study(small_study(), Method { ..method, calibration_trials: 99 })[1].selection.flags
-  expect flags[0].by_marker[0] < flags[3].by_marker[0]
-  expect flags[3].by_marker[0] >= 30 and flags[3].by_marker[1] >= 30
-  expect flags[3].by_marker[2] <= 4 and flags[3].by_marker[3] == 0
+  expect flags.at(1).by_marker[0] < flags.at(4).by_marker[0]
+  expect flags.at(4).by_marker[0] >= 30 and flags.at(4).by_marker[1] >= 30
+  expect flags.at(4).by_marker[2] <= 4 and flags.at(4).by_marker[3] == 0
 }
 
 test "a recheck finds what a whole study with the next seed does" {
   (seed, next) = each((1, 2), (-1, 0), (Int.min_value(), Int.min_value() + 1), (Int.max_value(), 0))
   study = Study { ..small_study(), population: 10, replicates: 3, coverages: [5, 30], seed }
   for finding in run_study(Study { ..study, seed: next }, method) {
-    for at, flags in finding.selection.flags {
-      expect recheck(study, finding.experiment(at + 1), method) == flags
+    for replicates in 1..=3 {
+      expect recheck(study, finding.experiment(replicates), method)
+        == finding.selection.flags.at(replicates)
     }
   }
 }

@@ -98,7 +98,11 @@ fn real_trial(study: Study, number: Int) -> List<[F64; 3]> {
   outcome = run_trial(study, TrialId { purpose: :selection, number }).stages[0]
   List.filled_by(4, marker => {
     ones = outcome.lines.map(line => line.counts[marker].ones)
-    [F64(outcome.scores[0][1][marker].units) / 100.0, F64(ones.sum()), F64(ones.count(n => n == 0))]
+    [
+      F64(outcome.scores[0].at(2)[marker].units) / 100.0,
+      F64(ones.sum()),
+      F64(ones.count(n => n == 0)),
+    ]
   })
 }
 

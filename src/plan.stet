@@ -30,11 +30,11 @@ pub fn Goal.cost(self, finding: Finding, replicates: Amount) -> Cost {
 // Returns the largest of the minimum and the targets' replicates needed, or none if any target
 // needs more than were tried.
 pub fn Goal.replicates_needed(self, finding: Finding, method: Method) -> Amount? {
-  require @min_replicates <= finding.selection.flags.size
+  require @min_replicates <= finding.selection.flags.most()
   claim if result is some(needed) { @works(finding, needed, method) }
-  claim every lines: Amount {
-    @works(finding, lines, method)
-      == (result is some(needed) and needed <= lines <= finding.selection.flags.size)
+  claim every replicates: Amount {
+    @works(finding, replicates, method)
+      == (result is some(needed) and needed <= replicates <= finding.selection.flags.most())
   }
 
   var most = Int(@min_replicates)
@@ -83,11 +83,11 @@ fn Goal.nearest(self, findings: [Finding]) -> Offer? {
 
   var best: Offer? = none, most_detections = 0
   for at, finding in findings {
-    for lines, flags in finding.selection.flags {
-      if lines + 1 < @min_replicates { continue }
-      offer = @offer(findings, at, lines + 1)
+    flags = finding.selection.flags
+    for replicates in @min_replicates..=flags.most() {
+      offer = @offer(findings, at, replicates)
       if not @affords(offer.cost) { continue }
-      detections = @fewest_detections(flags)
+      detections = @fewest_detections(flags.at(replicates))
       is_better = best is not some(earlier)
         or detections > most_detections
         or (detections == most_detections and offer.rank() < earlier.rank())
@@ -146,9 +146,10 @@ spec fn Goal.could_be_plan(self, offer: Offer, findings: [Finding], method: Meth
 
 // Whether no number of this design's lines works, is within the budget and costs less than `best`.
 spec fn Goal.has_nothing_cheaper(self, finding: Finding, method: Method, best: Offer?) -> Bool {
-  every lines: Amount {
+  every replicates: Amount {
     every cost: Cost {
-      if @works(finding, lines, method) and @prices.charges(finding.experiment(lines), cost) {
+      if @works(finding, replicates, method)
+          and @prices.charges(finding.experiment(replicates), cost) {
         (@budget is some(budget) and cost > budget) or (best is some(offer) and offer.cost <= cost)
       }
     }
@@ -157,9 +158,9 @@ spec fn Goal.has_nothing_cheaper(self, finding: Finding, method: Method, best: O
 
 // Whether this many lines meet the minimum, and every target reached the power with them and with
 // any more that were tried.
-spec fn Goal.works(self, finding: Finding, lines: Int, method: Method) -> Bool {
+spec fn Goal.works(self, finding: Finding, replicates: Int, method: Method) -> Bool {
   flags = finding.selection.flags
-  @min_replicates <= lines <= flags.size and every target in @targets {
-    every at in lines - 1..flags.size { flags[at].has_power(target, method) }
+  @min_replicates <= replicates <= flags.most() and every target in @targets {
+    every more in replicates..=flags.most() { flags.at(more).has_power(target, method) }
   }
 }

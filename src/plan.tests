@@ -1,3 +1,4 @@
+import ./by_replicates { ByReplicates }
 import ./costs { Price }
 import ./findings { Tally }
 
@@ -12,9 +13,9 @@ fn finding(design: (Amount, Amount, Amount), detections: [(Int, Int)]) -> Findin
     population: design.0,
     generations: design.1,
     coverage: design.2,
-    thresholds: List.filled(flags.size, 0),
-    selection: Tally { fates: [], flags },
-    control: Tally { fates: [], flags: [] },
+    thresholds: ByReplicates.filled_by(flags.size, _ => 0),
+    selection: Tally { fates: [], flags: ByReplicates { values: flags } },
+    control: Tally { fates: [], flags: ByReplicates {} },
   }
 }
 
@@ -74,7 +75,7 @@ fn plain_choice(
   var others = List<(Int, Int, Int, Int, Int, Int, Int)>()
   for at, tried in findings {
     (flies, generations, reads) = (tried.population, tried.generations, tried.coverage)
-    weakest = tried.selection.flags.map(flags => min(flags.by_marker[0], flags.by_marker[2]))
+    weakest = tried.selection.flags.values.map(flags => min(flags.by_marker[0], flags.by_marker[2]))
     for lines in minimum..=weakest.size {
       line = flies * generations * quarters[0] + 2 * (quarters[1] + reads * quarters[2])
       cents = (lines * line).ceil_div(4)

@@ -55,7 +55,7 @@ pub fn Report.roles(self) -> List<Role> {
 
 // The number of lines that a finding's fates add up.
 pub fn Report.lines_bred(self, finding: Finding) -> Int {
-  @method.judged_trials * finding.thresholds.size
+  @method.judged_trials * finding.thresholds.most()
 }
 
 pub fn Report.haplotypes_bred(self, finding: Finding) -> Int {
@@ -109,7 +109,7 @@ fn Report.summary(self) -> Text {
     var row: List<Text> = ["{finding.population}", "{finding.generations}"]
     if @compares_coverages() { row.push("{finding.coverage}") }
     for answer in @replicates_needed(finding) {
-      row.push(if answer is some(lines) { "{lines}" } else { "over {finding.thresholds.size}" })
+      row.push(if answer is some(lines) { "{lines}" } else { "over {finding.thresholds.most()}" })
     }
 
     if @advice is some(advice) { row += @price_cells(finding, advice.goal) }
@@ -140,7 +140,7 @@ fn Report.replicates_needed(self, finding: Finding) -> List<Int?> {
 
 fn Report.advice_text(self, advice: Advice) -> Text {
   Offer { finding, experiment, cost } = advice.choice.offer
-  detected = @findings[finding].selection.flags[experiment.replicates - 1]
+  detected = @findings[finding].selection.flags.at(experiment.replicates)
   rechecked = advice.rechecked else panic("only the CSV goes without a recheck")
   var rows: List<List<Text>> = [["Favored", "Detected", "Rechecked"]]
   for target in advice.goal.targets {
@@ -164,11 +164,12 @@ fn Report.detections(self, finding: Finding, roles: [Role]) -> Text {
   var rows: List<List<Text>> = [
     ["Replicates", "Threshold", "False alarms"] + @favored_names() + ["Linked", "Unlinked"],
   ]
-  for at, flags in finding.selection.flags {
+  for replicates in 1..=finding.thresholds.most() {
+    flags = finding.selection.flags.at(replicates)
     var row: List<Text> = [
-      "{at + 1}",
-      "{finding.thresholds[at]}",
-      percent(finding.control.flags[at].at_all, trials),
+      "{replicates}",
+      "{finding.thresholds.at(replicates)}",
+      percent(finding.control.flags.at(replicates).at_all, trials),
     ]
     for variant in @favored {
       row.push(percent_with_interval(flags.by_marker[variant.marker], trials))
@@ -225,8 +226,8 @@ fn losses_among(tally: Tally, markers: [Size]) -> Int {
 
 // Lists the linked markers that were flagged more often than chance may flag any marker at all.
 fn Report.carried_along(self, finding: Finding, roles: [Role]) -> Text {
-  (trials, replicates) = (@method.judged_trials, finding.thresholds.size)
-  flagged = finding.selection.flags[replicates - 1].by_marker
+  (trials, replicates) = (@method.judged_trials, finding.thresholds.most())
+  flagged = finding.selection.flags.at(replicates).by_marker
   var carried = markers_where(roles, (marker, role) => {
     role is :linked(..) and flagged[marker] * whole > @method.false_alarms.units * trials
   })

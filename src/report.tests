@@ -1,6 +1,7 @@
 import random
-import ./samples { made_up_advice, made_up_comparison, made_up_report, stock_of }
+import ./by_replicates { ByReplicates }
 import ./findings { Fate }
+import ./samples { made_up_advice, made_up_comparison, made_up_report, stock_of }
 
 test "the whole report, worked out by hand" {
   expect made_up_report().text() == """
@@ -115,7 +116,7 @@ test "every coverage in the first line has its thousands grouped, as a single on
 
 test "a marker that's only flagged as often as chance allows isn't carried along" {
   var report = made_up_report()
-  report.findings[0].selection.flags[1].by_marker[1] = 1
+  report.findings[0].selection.flags.at(2).by_marker[1] = 1
   expect report.text().ends_with("Neutral markers carried along, with 2 replicates: none\n")
 }
 
@@ -130,7 +131,9 @@ test "a long list of carried markers is cut to the most often flagged" {
   report.stock = stock_of(List.filled_by(13, at => ("2", F64(at))), ["1111111111111"])
   report.findings[0].selection = Tally {
     fates: List.filled(13, Fate {}),
-    flags: List.filled(2, Flags { by_marker: [10, 2, 3, 4, 5, 6, 7, 8, 9, 10, 9, 3, 2] }),
+    flags: ByReplicates.filled_by(2, _ => Flags {
+      by_marker: [10, 2, 3, 4, 5, 6, 7, 8, 9, 10, 9, 3, 2],
+    }),
   }
 
   lines = report.carried_along(report.findings[0], report.roles()).lines()
@@ -151,7 +154,7 @@ test "carried markers are ranked by their flags, then the cM shown, then their o
   report.favored = favored.map(marker => Favored { marker, advantage: 0.5, dominance: 0.5 })
   report.findings[0].selection = Tally {
     fates: List.filled(25, Fate {}),
-    flags: List.filled(2, Flags { by_marker: flagged }),
+    flags: ByReplicates.filled_by(2, _ => Flags { by_marker: flagged }),
   }
 
   var ranks = List<(Int, Text, Int)>()

@@ -1,5 +1,6 @@
 // Helpers that several modules' tests share.
 import random { Rng }
+import ./by_replicates { ByReplicates }
 import ./costs { Cost, Prices }
 import ./findings { Fate, Finding, Flags, Method, Tally }
 import ./genome { Genome, Marker }
@@ -96,15 +97,12 @@ pub fn made_up_report() -> Report {
   study = small_study()
   selection = Tally {
     fates: [fate(50, 180, 1, 12), fate(52, 170, 2, 9), fate(100, 98, 3, 4), fate(0, 0, 20, 0)],
-    flags: [
-      Flags { by_marker: [5, 4, 0, 0], at_all: 6 },
-      Flags { by_marker: [9, 7, 2, 0], at_all: 10 },
-    ],
+    flags: ByReplicates { values: [flags([5, 4, 0, 0], 6), flags([9, 7, 2, 0], 10)] },
   }
 
   control = Tally {
     fates: [fate(48, 46, 8, 0), fate(48, 44, 7, 1), fate(102, 104, 2, 3), fate(0, 0, 20, 0)],
-    flags: [Flags { by_marker: [0, 0, 0, 0] }, Flags { by_marker: [0, 1, 1, 0], at_all: 1 }],
+    flags: ByReplicates { values: [flags([0, 0, 0, 0], 0), flags([0, 1, 1, 0], 1)] },
   }
 
   Report {
@@ -118,7 +116,7 @@ pub fn made_up_report() -> Report {
         population: 5,
         generations: 8,
         coverage: 30,
-        thresholds: [12.50, 14.25],
+        thresholds: ByReplicates { values: [12.50, 14.25] },
         selection,
         control,
       },
@@ -133,7 +131,7 @@ pub fn made_up_comparison() -> Report {
     population: 5,
     generations: 8,
     coverage: 100,
-    thresholds: [12.50, 14.25],
+    thresholds: ByReplicates { values: [12.50, 14.25] },
     selection: Tally {
       fates: fates([
         (90, 130, 1, 2),
@@ -142,7 +140,7 @@ pub fn made_up_comparison() -> Report {
         (104, 140, 0, 5),
         (96, 92, 4, 3),
       ]),
-      flags: [flags([1, 3, 0, 2, 0], 4), flags([4, 6, 2, 5, 1], 8)],
+      flags: ByReplicates { values: [flags([1, 3, 0, 2, 0], 4), flags([4, 6, 2, 5, 1], 8)] },
     },
     control: Tally {
       fates: fates([
@@ -152,7 +150,7 @@ pub fn made_up_comparison() -> Report {
         (102, 98, 5, 1),
         (98, 100, 4, 2),
       ]),
-      flags: [flags([0, 1, 0, 0, 1], 2), flags([1, 0, 0, 0, 0], 1)],
+      flags: ByReplicates { values: [flags([0, 1, 0, 0, 1], 2), flags([1, 0, 0, 0, 0], 1)] },
     },
   }
 
@@ -160,7 +158,7 @@ pub fn made_up_comparison() -> Report {
     population: 10,
     generations: 20,
     coverage: 100,
-    thresholds: [9.75, 10.05],
+    thresholds: ByReplicates { values: [9.75, 10.05] },
     selection: Tally {
       fates: fates([
         (196, 280, 0, 3),
@@ -169,7 +167,7 @@ pub fn made_up_comparison() -> Report {
         (192, 380, 0, 14),
         (200, 208, 2, 1),
       ]),
-      flags: [flags([2, 5, 3, 7, 1], 9), flags([3, 8, 9, 10, 0], 10)],
+      flags: ByReplicates { values: [flags([2, 5, 3, 7, 1], 9), flags([3, 8, 9, 10, 0], 10)] },
     },
     control: Tally {
       fates: fates([
@@ -179,7 +177,7 @@ pub fn made_up_comparison() -> Report {
         (196, 188, 3, 2),
         (204, 196, 0, 1),
       ]),
-      flags: [flags([0, 0, 0, 0, 0], 0), flags([0, 0, 2, 1, 1], 3)],
+      flags: ByReplicates { values: [flags([0, 0, 0, 0, 0], 0), flags([0, 0, 2, 1, 1], 3)] },
     },
   }
 

@@ -1,5 +1,6 @@
 // Scores every marker at one stage and coverage of a trial, as its lines are added one by one.
 import ./amount { Amount }
+import ./by_replicates { ByReplicates }
 import ./reads { Evidence, Score }
 
 pub type Scoresheet {
@@ -9,16 +10,16 @@ pub type Scoresheet {
   // and whether a target rose is decided and proved in whole numbers.
   gains: List<Int>,
   evidence: List<Evidence>,  // for each marker
-  // `scores[n]` has each marker's score from the first n + 1 lines.
-  scores: List<List<Score>> = [],
+  // Each marker's score from the first line, from the first two, and so on.
+  scores: ByReplicates<List<Score>> = ByReplicates {},
   lines: ProofOnly<List<LineReads>> = proof_only([]),
 }
-  claim @scores.size == @lines.size and @gains.size == @targets.size
+  claim @scores.most() == @lines.size and @gains.size == @targets.size
   claim every at, target in @targets { @gains[at] == gain(@lines, target) }
   // A target only has a score if its reads rose, in the lines that the score is for.
-  claim every last, by_marker in @scores {
-    every marker, score in by_marker {
-      if @targets.has(marker) and score > 0 { gain(@lines[..last + 1], marker) > 0 }
+  claim every replicates in 1..=@scores.most() {
+    every marker, score in @scores.at(replicates) {
+      if @targets.has(marker) and score > 0 { gain(@lines[..replicates], marker) > 0 }
     }
   }
 
@@ -42,7 +43,7 @@ pub fn Scoresheet.add_line(edit self, before: [Int], after: [Int], coverage: Amo
   // A target that rose has its whole score, and so has every other marker.
   claim every marker, so_far in @evidence {
     if gain(@lines, marker) > 0 or not @targets.has(marker) {
-      @scores[@scores.size - 1][marker] == so_far.score()
+      @scores.at(@scores.most())[marker] == so_far.score()
     }
   }
 
@@ -58,4 +59,4 @@ pub fn Scoresheet.add_line(edit self, before: [Int], after: [Int], coverage: Amo
   @scores.push(scores)
 }
 
-pub fn Scoresheet.into_scores(take self) -> List<List<Score>> { take @scores }
+pub fn Scoresheet.into_scores(take self) -> ByReplicates<List<Score>> { take @scores }

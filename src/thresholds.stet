@@ -3,6 +3,7 @@ part proofs/thresholds
 
 import parallel
 import ./amount { Amount }
+import ./by_replicates { ByReplicates }
 import ./reads { Score }
 import ./study { Study }
 import ./trial { Trial, TrialId, run_trial }
@@ -42,7 +43,7 @@ spec fn is_high_enough(threshold: Score, peaks: [Score], false_alarms: Share) ->
 }
 
 // A threshold for each stage, depth and number of lines. Only `calibrate` can make one.
-pub type Thresholds { by_stage: List<List<List<Score>>> }
+pub type Thresholds { by_stage: List<List<ByReplicates<Score>>> }
 
 pub fn calibrate(study: Study, trials: Amount, false_alarms: Share) -> Thresholds {
   require trials >= fewest_trials(false_alarms)
@@ -55,8 +56,8 @@ pub fn calibrate(study: Study, trials: Amount, false_alarms: Share) -> Threshold
   Thresholds {
     by_stage: List.filled_by(study.generations.size, stage => {
       List.filled_by(study.coverages.size, depth => {
-        List.filled_by(study.replicates, at => {
-          pick_threshold(peaks.map(trial => trial[stage][depth][at]), false_alarms)
+        ByReplicates.filled_by(study.replicates, replicates => {
+          pick_threshold(peaks.map(trial => trial[stage][depth].at(replicates)), false_alarms)
         })
       })
     }),
@@ -64,20 +65,22 @@ pub fn calibrate(study: Study, trials: Amount, false_alarms: Share) -> Threshold
 }
 
 // The highest score of any marker, for each stage, depth and number of lines.
-fn peaks_of(trial: Trial) -> List<List<List<Score>>> {
+fn peaks_of(trial: Trial) -> List<List<ByReplicates<Score>>> {
   // Thresholds come from calibration trials alone.
   proved require trial.id.purpose == :calibration
   claim result.size == trial.stages.size
   claim every stage, outcome in trial.stages {
-    result[stage].size == outcome.scores.size and every depth, by_lines in outcome.scores {
-      result[stage][depth].size == by_lines.size
-        and every at, scores in by_lines { is_peak(result[stage][depth][at], scores) }
+    result[stage].size == outcome.scores.size and every depth, by_replicates in outcome.scores {
+      result[stage][depth].most() == by_replicates.most()
+        and every replicates in 1..=by_replicates.most() {
+          is_peak(result[stage][depth].at(replicates), by_replicates.at(replicates))
+        }
     }
   }
 
   trial.stages.map(outcome => {
-    outcome.scores.map(by_lines => {
-      by_lines.map(scores => scores.max() else panic("a genome has a marker"))
+    outcome.scores.map(by_replicates => {
+      by_replicates.map(scores => scores.max() else panic("a genome has a marker"))
     })
   })
 }
@@ -86,33 +89,39 @@ spec fn is_peak(peak: Score, scores: [Score]) -> Bool {
   scores.has(peak) and every score in scores { score <= peak }
 }
 
-pub fn Thresholds.at(self, stage: Size, depth: Size, lines: Int) -> Score {
-  @by_stage[stage][depth][lines - 1]
+pub fn Thresholds.at(self, stage: Size, depth: Size, replicates: Int) -> Score {
+  @by_stage[stage][depth].at(replicates)
 }
 
 // Returns which markers this trial flags, at this stage and depth and with this many lines.
-pub fn Thresholds.judge(self, trial: Trial, stage: Size, depth: Size, lines: Int) -> List<Bool> {
+pub fn Thresholds.judge(
+  self,
+  trial: Trial,
+  stage: Size,
+  depth: Size,
+  replicates: Int,
+) -> List<Bool> {
   // A trial that sets thresholds is never judged.
   proved require trial.id.purpose != :calibration
 
   // Each marker is flagged for its own score.
-  claim result.size == trial.stages[stage].scores[depth][lines - 1].size
-  claim every marker, score in trial.stages[stage].scores[depth][lines - 1] {
-    result[marker] == (score > @at(stage, depth, lines))
+  claim result.size == trial.stages[stage].scores[depth].at(replicates).size
+  claim every marker, score in trial.stages[stage].scores[depth].at(replicates) {
+    result[marker] == (score > @at(stage, depth, replicates))
   }
 
   // A score of 0, which is what a target has if it didn't rise, is never flagged.
-  claim every marker, score in trial.stages[stage].scores[depth][lines - 1] {
+  claim every marker, score in trial.stages[stage].scores[depth].at(replicates) {
     if score == 0 { not result[marker] }
   }
 
   // A trial raises an alarm just when its peak beats the threshold, which was picked from peaks.
   claim every peak: Score {
-    if is_peak(peak, trial.stages[stage].scores[depth][lines - 1]) {
-      result.has(true) == (peak > @at(stage, depth, lines))
+    if is_peak(peak, trial.stages[stage].scores[depth].at(replicates)) {
+      result.has(true) == (peak > @at(stage, depth, replicates))
     }
   }
 
-  threshold = @at(stage, depth, lines)
-  trial.stages[stage].scores[depth][lines - 1].map(score => score > threshold)
+  threshold = @at(stage, depth, replicates)
+  trial.stages[stage].scores[depth].at(replicates).map(score => score > threshold)
 }

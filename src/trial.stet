@@ -1,6 +1,7 @@
 // A trial is one simulated run of the whole experiment, with all of its replicate lines.
 import random
 import ./amount { Amount }
+import ./by_replicates { ByReplicates }
 import ./line { Census, breed_line, keeps_losses }
 import ./reads { Evidence, Score, sequence }
 import ./scoresheet { Scoresheet }
@@ -25,9 +26,9 @@ pub proof fn trials_are_separate(a: TrialId, b: TrialId) {
 pub data Outcome {
   // Each line's true counts.
   lines: List<Census> = [],
-  // `scores[depth][n]` has each marker's score from the first n + 1 lines. In a trial with the
+  // `scores[depth]` has each marker's score from the first so many lines. In a trial with the
   // advantages, a target's is 0 unless its reads rose in those lines.
-  scores: List<List<List<Score>>> = [],
+  scores: List<ByReplicates<List<Score>>> = [],
 }
 
 pub type Trial {
@@ -143,7 +144,7 @@ pub fn run_trial(study: Study, id: TrialId) -> Trial {
   trial
 }
 
-fn Trial.add_depth(edit self, take by_stage: List<List<List<Score>>>) {
+fn Trial.add_depth(edit self, take by_stage: List<ByReplicates<List<Score>>>) {
   require by_stage.size == @stages.size
   claim @id == old @id and @founded == old @founded and @stages.size == (old @stages).size
   claim every stage, outcome in @stages {
@@ -163,15 +164,14 @@ spec fn Trial.was_sequenced_at(self, depth: Int, coverage: Amount) -> Bool {
   }
 }
 
-// Sequences every line with one coverage. `result[stage][n]` has each marker's score from the first
-// n + 1 lines.
+// Sequences every line with one coverage. It returns each stage's scores.
 fn Trial.score_lines(
   self,
   study: Study,
   seeds: [u64],
   coverage: Amount,
   targets: [Size],
-) -> List<List<List<Score>>> {
+) -> List<ByReplicates<List<Score>>> {
   claim result.size == @stages.size
 
   // Every read is drawn at this coverage, and scored as one of that many.
@@ -187,7 +187,7 @@ fn Trial.score_lines(
     }
   }
 
-  var by_stage = List<List<List<Score>>>()
+  var by_stage = List<ByReplicates<List<Score>>>()
   for sheet in take sheets { by_stage.push(sheet.into_scores()) }
   by_stage
 }

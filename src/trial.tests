@@ -61,7 +61,7 @@ test "no line comes again in any trial of the next seed" {
 test "asking for fewer stages or replicates doesn't change the rest" {
   full = first_trial(small_study(), :selection)
   part = first_trial(Study { ..small_study(), generations: [8], replicates: 2 }, :selection)
-  expect part.stages[0].scores[0] == full.stages[1].scores[0][..2]
+  expect part.stages[0].scores[0].values == full.stages[1].scores[0].values[..2]
 }
 
 test "each depth has the lines and the scores that it has alone" {
@@ -80,15 +80,16 @@ test "with deep reads, a score compares generation 0 with its own stage in the l
     var exact = Evidence {}
     for at, end in outcome.lines {
       exact.add(1000 * trial.founded[at].counts[0].ones, 1000 * end.counts[0].ones, 60_000)
-      expect (F64(outcome.scores[0][at][0].units) / F64(exact.score().units) - 1.0).abs() < 0.15
-      expect outcome.scores[0][at][3] == 0
+      expect (F64(outcome.scores[0].at(at + 1)[0].units) / F64(exact.score().units) - 1.0).abs()
+        < 0.15
+      expect outcome.scores[0].at(at + 1)[3] == 0
     }
   }
 }
 
 // With one line and one read, the score is 1 if the reads at the start and the end differ, or
 // else 0.
-fn reads_differ(trial: Trial, stage: Size) -> Bool { trial.stages[stage].scores[0][0][0] > 0 }
+fn reads_differ(trial: Trial, stage: Size) -> Bool { trial.stages[stage].scores[0].at(1)[0] > 0 }
 
 // Neutral trials of one line of two flies, with one read of one marker at generations 0, 1 and 2.
 fn one_read_trials() -> List<Trial> {
@@ -178,15 +179,15 @@ test "a high score flags a target just if its reads rose, and any other marker e
     for index, finding in run_study(study, method) {
       reads = trials.map(trial => reads_of(study, trial, index / 2, finding.coverage))
       tally = if purpose == :selection { finding.selection } else { finding.control }
-      for at, flags in tally.flags {
-        for marker, flagged in flags.by_marker {
+      for replicates in 1..=study.replicates {
+        for marker, flagged in tally.flags.at(replicates).by_marker {
           must_rise = purpose == :selection and marker > 0 and strengths[marker - 1] != :neutral
           expect flagged == reads.count(lines => {
-            pairs = lines[..at + 1].map(((start, end)) => (start[marker], end[marker]))
+            pairs = lines[..replicates].map(((start, end)) => (start[marker], end[marker]))
             var evidence = Evidence {}
             for (start, end) in pairs { evidence.add(start, end, finding.coverage) }
             rose = pairs.sum(pair => pair.1) > pairs.sum(pair => pair.0)
-            evidence.score() > finding.thresholds[at] and (rose or not must_rise)
+            evidence.score() > finding.thresholds.at(replicates) and (rose or not must_rise)
           })
         }
       }
