@@ -1,10 +1,11 @@
 // Runs all of a study's trials, and adds up what they found.
 import parallel
 import ./amount { Amount }
+import ./by_design { ByDesign }
 import ./by_replicates { ByReplicates }
 import ./costs { Experiment }
 import ./reads { Score }
-import ./study { Study }
+import ./study { DesignId, Study }
 import ./thresholds { Share, Thresholds, calibrate, whole }
 import ./trial { Purpose, Trial, TrialId, run_trial }
 
@@ -31,7 +32,7 @@ pub data Fate {
 // How many trials flagged each marker, and how many flagged any.
 pub data Flags { by_marker: List<Int>, at_all: Int = 0 }
 
-// The totals of one purpose's trials at one stage and depth.
+// The totals of one purpose's trials, for one design.
 pub data Tally { fates: List<Fate>, flags: ByReplicates<Flags> }
 
 // The results for one population size, number of generations and coverage.
@@ -52,7 +53,7 @@ pub fn Finding.experiment(self, replicates: Amount) -> Experiment {
   Experiment { population: @population, generations: @generations, coverage: @coverage, replicates }
 }
 
-// Returns a finding for each of the study's stages, and within a stage for each depth.
+// Returns a finding for each of the study's designs, in their order.
 pub fn run_study(study: Study, method: Method) -> List<Finding> {
   // Thresholds are set for this study, at the rate of false alarms that was asked for.
   claim before calibrate(calibrated, trials, false_alarms) {
@@ -66,7 +67,7 @@ pub fn run_study(study: Study, method: Method) -> List<Finding> {
     identical(judged, study) and trials == method.judged_trials
   }
 
-  // A finding has the tallies of the depth whose coverage it names.
+  // A finding has the tallies of the design that it names.
   claim every judge_trials(_, _, purpose, _) returned tallies {
     every finding in result { finding.has_own_tally(study, purpose, tallies) }
   }
@@ -74,41 +75,30 @@ pub fn run_study(study: Study, method: Method) -> List<Finding> {
   thresholds = calibrate(study, method.calibration_trials, method.false_alarms)
   selection = judge_trials(study, thresholds, :selection, method.judged_trials)
   control = judge_trials(study, thresholds, :control, method.judged_trials)
-  var findings = List<Finding>()
-  for stage, generations in study.generations {
-    for depth, coverage in study.coverages {
-      findings.push(Finding {
-        population: study.population,
-        generations,
-        coverage,
-        thresholds: ByReplicates.filled_by(
-          study.replicates,
-          replicates => thresholds.at(stage, depth, replicates),
-        ),
-        selection: selection[stage][depth],
-        control: control[stage][depth],
-      })
-    }
-  }
-
-  findings
+  study.designs().map(design => Finding {
+    population: study.population,
+    generations: study.generations[design.stage],
+    coverage: study.coverages[design.depth],
+    thresholds: ByReplicates.filled_by(study.replicates, replicates => {
+      thresholds.at(design, replicates)
+    }),
+    selection: selection.at(design),
+    control: control.at(design),
+  })
 }
 
 spec fn Finding.has_own_tally(
   self,
   study: Study,
   purpose: Purpose,
-  tallies: [List<Tally>],
+  tallies: ByDesign<Tally>,
 ) -> Bool {
   tally = if purpose == :selection { @selection } else { @control }
-  any stage, generations in study.generations {
-    any depth, coverage in study.coverages {
-      @generations == generations
-        and @coverage == coverage
-        and stage < tallies.size
-        and depth < tallies[stage].size
-        and tally == tallies[stage][depth]
-    }
+  any design: DesignId {
+    study.generations.get(design.stage) == @generations
+      and study.coverages.get(design.depth) == @coverage
+      and tallies.has(design)
+      and tally == tallies.at(design)
   }
 }
 
@@ -139,7 +129,7 @@ pub fn recheck(study: Study, experiment: Experiment, method: Method) -> Flags {
 
   thresholds = calibrate(fresh, method.calibration_trials, method.false_alarms)
   tallies = judge_trials(fresh, thresholds, :selection, method.judged_trials)
-  tallies[0][0].flags.at(experiment.replicates)
+  tallies.at(DesignId { stage: 0, depth: 0 }).flags.at(experiment.replicates)
 }
 
 spec fn is_retrial(tried: Study, studied: Study, experiment: Experiment) -> Bool {
@@ -156,13 +146,12 @@ fn next_seed(seed: Int) -> Int {
   if seed == Int.max_value() { 0 } else { seed + 1 }
 }
 
-// Returns a tally for each stage and depth.
 fn judge_trials(
   study: Study,
   thresholds: Thresholds,
   purpose: Purpose,
   trials: Amount,
-) -> List<List<Tally>> {
+) -> ByDesign<Tally> {
   proved require purpose != :calibration
 
   markers = study.stock.genome.markers.size
@@ -173,31 +162,28 @@ fn judge_trials(
     }),
   }
 
+  designs = study.designs()
   parallel.fold(
     trials,
     parallel_parts,
-    List.filled(study.generations.size, List.filled(study.coverages.size, empty)),
+    ByDesign.filled_by(study, _ => empty),
     (edit tallies, number) => {
       trial = run_trial(study, TrialId { purpose, number })
-      for stage, edit by_depth in tallies {
-        for depth, edit tally in by_depth { tally.add_trial(trial, stage, depth, thresholds) }
-      }
+      for design in designs { tallies.at(design).add_trial(trial, design, thresholds) }
     },
     (edit tallies, take later) => {
-      for stage, edit by_depth in tallies {
-        for depth, edit tally in by_depth { tally.merge(later[stage][depth]) }
-      }
+      for design in designs { tallies.at(design).merge(later.at(design)) }
     },
   )
 }
 
-fn Tally.add_trial(edit self, trial: Trial, stage: Size, depth: Size, thresholds: Thresholds) {
+fn Tally.add_trial(edit self, trial: Trial, design: DesignId, thresholds: Thresholds) {
   proved require trial.id.purpose != :calibration
 
-  for line, census in trial.stages[stage].lines {
-    for marker, count in census.counts {
+  for line in trial.lines {
+    for marker, count in line.stages[design.stage].counts {
       @fates[marker].merge(Fate {
-        ones_at_start: trial.founded[line].counts[marker].ones,
+        ones_at_start: line.founded.counts[marker].ones,
         ones_at_end: count.ones,
         lost: Int(count.ones == 0),
         fixed: Int(count.zeros == 0),
@@ -206,7 +192,7 @@ fn Tally.add_trial(edit self, trial: Trial, stage: Size, depth: Size, thresholds
   }
 
   for replicates in 1..=@flags.most() {
-    @flags.at(replicates).add_trial(thresholds.judge(trial, stage, depth, replicates))
+    @flags.at(replicates).add_trial(thresholds.judge(trial, design, replicates))
   }
 }
 

@@ -1,4 +1,4 @@
-import ./samples { fits_chance, small_study, wide_study }
+import ./samples { fits_chance, scores_at, small_study, wide_study }
 
 const method = Method { calibration_trials: 19, judged_trials: 40, false_alarms: 0.05, power: 0.8 }
 
@@ -33,18 +33,18 @@ test "the tallies match a plain count of the same trials" {
     tally = if purpose == :control { finding.control } else { finding.selection }
     for replicates in 1..=4 {
       // At 5%, 19 neutral trials make their very highest score the threshold.
-      threshold = neutral.flat_map(trial => trial.stages[stage].scores[0].at(replicates)).max()
-        else panic("empty")
+      threshold =
+        neutral.flat_map(trial => scores_at(trial, stage).at(replicates)).max() else panic("empty")
       expect finding.thresholds.at(replicates) == threshold
-      scores = trials.map(trial => trial.stages[stage].scores[0].at(replicates))
+      scores = trials.map(trial => scores_at(trial, stage).at(replicates))
       expect tally.flags.at(replicates) == Flags {
         by_marker: List.filled_by(4, marker => scores.count(row => row[marker] > threshold)),
         at_all: scores.count(row => row.any(score => score > threshold)),
       }
     }
 
-    starts = trials.flat_map(trial => trial.founded)
-    ends = trials.flat_map(trial => trial.stages[stage].lines)
+    starts = trials.flat_map(trial => trial.lines.map(line => line.founded))
+    ends = trials.flat_map(trial => trial.lines.map(line => line.stages[stage]))
     expect tally.fates == List.filled_by(4, marker => Fate {
       ones_at_start: starts.sum(line => line.counts[marker].ones),
       ones_at_end: ends.sum(line => line.counts[marker].ones),
@@ -63,7 +63,7 @@ test "each of many trials is used once" {
 
   ends = List
     .filled_by(3001, number => run_trial(study, TrialId { purpose: :selection, number }))
-    .flat_map(trial => trial.stages[0].lines)
+    .flat_map(trial => trial.lines.map(line => line.stages[0]))
   expect finding.selection.fates.map(fate => fate.ones_at_end)
     == List.filled_by(4, marker => ends.sum(line => line.counts[marker].ones))
 }
@@ -84,8 +84,7 @@ test "thresholds and alarms go by every marker, at any rate of false alarms" {
 // Each trial's highest score, with two lines.
 fn peaks(study: Study, purpose: Purpose, trials: Amount) -> List<Score> {
   List.filled_by(trials, number => {
-    run_trial(study, TrialId { purpose, number }).stages[0].scores[0].at(2).max()
-      else panic("empty")
+    scores_at(run_trial(study, TrialId { purpose, number }), 0).at(2).max() else panic("empty")
   })
 }
 

@@ -1,7 +1,7 @@
 // A slow and obvious version of a whole trial, which shares no code with the real one. The two
 // draw different random numbers, so they're compared by their averages over many trials.
 import random { Rng }
-import ./samples { stock_of }
+import ./samples { scores_at, stock_of }
 import ./selection { Favored }
 import ./study { Study }
 import ./trial { TrialId, run_trial }
@@ -95,11 +95,11 @@ fn plain_trial(edit rng: Rng) -> List<[F64; 3]> {
 }
 
 fn real_trial(study: Study, number: Int) -> List<[F64; 3]> {
-  outcome = run_trial(study, TrialId { purpose: :selection, number }).stages[0]
+  trial = run_trial(study, TrialId { purpose: :selection, number })
   List.filled_by(4, marker => {
-    ones = outcome.lines.map(line => line.counts[marker].ones)
+    ones = trial.lines.map(line => line.stages[0].counts[marker].ones)
     [
-      F64(outcome.scores[0].at(2)[marker].units) / 100.0,
+      F64(scores_at(trial, 0).at(2)[marker].units) / 100.0,
       F64(ones.sum()),
       F64(ones.count(n => n == 0)),
     ]

@@ -9,7 +9,8 @@ import ./plan { Goal }
 import ./population { Stock }
 import ./report { Advice, Report }
 import ./selection { Favored }
-import ./study { Study }
+import ./study { DesignId, Study }
+import ./trial { Scores, Trial }
 
 // Makes a genome from each marker's chromosome and centimorgans. The markers are m0, m1 and so on.
 pub fn genome_of(places: [(Str, F64)]) -> Genome {
@@ -76,6 +77,11 @@ pub fn small_study() -> Study {
     coverages: [30],
     seed: 1,
   }
+}
+
+// A trial's scores at one stage, with its study's first coverage.
+pub fn scores_at(trial: Trial, stage: Size) -> Scores {
+  trial.scores.at(DesignId { stage, depth: 0 })
 }
 
 // A quick experiment whose 70 markers fill more than one word. Only m66 is favored.

@@ -17,3 +17,16 @@ pub data Study {
   coverages: List<Amount>,
   seed: Int,
 }
+
+// One of a study's designs.
+pub data DesignId { stage: Size, depth: Size }
+
+// Lists the designs by their generations, and then by their coverage.
+pub fn Study.designs(self) -> List<DesignId> {
+  var designs = List<DesignId>()
+  for stage in 0..@generations.size {
+    for depth in 0..@coverages.size { designs.push(DesignId { stage, depth }) }
+  }
+
+  designs
+}

@@ -3,10 +3,11 @@ part proofs/thresholds
 
 import parallel
 import ./amount { Amount }
+import ./by_design { ByDesign }
 import ./by_replicates { ByReplicates }
 import ./reads { Score }
-import ./study { Study }
-import ./trial { Trial, TrialId, run_trial }
+import ./study { DesignId, Study }
+import ./trial { Scores, Trial, TrialId, run_trial }
 
 pub type Share = Decimal(6) where 0 < it < 1, "has to be above 0 and below 1"
 
@@ -42,8 +43,8 @@ spec fn is_high_enough(threshold: Score, peaks: [Score], false_alarms: Share) ->
   (peaks.count(peak => peak > threshold) + 1) * whole <= false_alarms.units * (peaks.size + 1)
 }
 
-// A threshold for each stage, depth and number of lines. Only `calibrate` can make one.
-pub type Thresholds { by_stage: List<List<ByReplicates<Score>>> }
+// Only `calibrate` can make these.
+pub type Thresholds { by_design: ByDesign<ByReplicates<Score>> }
 
 pub fn calibrate(study: Study, trials: Amount, false_alarms: Share) -> Thresholds {
   require trials >= fewest_trials(false_alarms)
@@ -54,74 +55,65 @@ pub fn calibrate(study: Study, trials: Amount, false_alarms: Share) -> Threshold
   })
 
   Thresholds {
-    by_stage: List.filled_by(study.generations.size, stage => {
-      List.filled_by(study.coverages.size, depth => {
-        ByReplicates.filled_by(study.replicates, replicates => {
-          pick_threshold(peaks.map(trial => trial[stage][depth].at(replicates)), false_alarms)
-        })
+    by_design: ByDesign.filled_by(study, design => {
+      ByReplicates.filled_by(study.replicates, replicates => {
+        pick_threshold(peaks.map(trial => trial.at(design).at(replicates)), false_alarms)
       })
     }),
   }
 }
 
-// The highest score of any marker, for each stage, depth and number of lines.
-fn peaks_of(trial: Trial) -> List<List<ByReplicates<Score>>> {
+// The highest score of any marker.
+fn peaks_of(trial: Trial) -> ByDesign<ByReplicates<Score>> {
   // Thresholds come from calibration trials alone.
   proved require trial.id.purpose == :calibration
-  claim result.size == trial.stages.size
-  claim every stage, outcome in trial.stages {
-    result[stage].size == outcome.scores.size and every depth, by_replicates in outcome.scores {
-      result[stage][depth].most() == by_replicates.most()
-        and every replicates in 1..=by_replicates.most() {
-          is_peak(result[stage][depth].at(replicates), by_replicates.at(replicates))
-        }
-    }
+  claim every design: DesignId { result.has(design) == trial.scores.has(design) }
+  claim every design: DesignId {
+    if result.has(design) { are_peaks(result.at(design), trial.scores.at(design)) }
   }
 
-  trial.stages.map(outcome => {
-    outcome.scores.map(by_replicates => {
-      by_replicates.map(scores => scores.max() else panic("a genome has a marker"))
-    })
+  trial.scores.map(scores => {
+    scores.map(by_marker => by_marker.max() else panic("a genome has a marker"))
   })
+}
+
+spec fn are_peaks(peaks: ByReplicates<Score>, scores: Scores) -> Bool {
+  peaks.most() == scores.most() and every replicates in 1..=peaks.most() {
+    is_peak(peaks.at(replicates), scores.at(replicates))
+  }
 }
 
 spec fn is_peak(peak: Score, scores: [Score]) -> Bool {
   scores.has(peak) and every score in scores { score <= peak }
 }
 
-pub fn Thresholds.at(self, stage: Size, depth: Size, replicates: Int) -> Score {
-  @by_stage[stage][depth].at(replicates)
+pub fn Thresholds.at(self, design: DesignId, replicates: Int) -> Score {
+  @by_design.at(design).at(replicates)
 }
 
-// Returns which markers this trial flags, at this stage and depth and with this many lines.
-pub fn Thresholds.judge(
-  self,
-  trial: Trial,
-  stage: Size,
-  depth: Size,
-  replicates: Int,
-) -> List<Bool> {
+// Returns which markers this trial flags, with this design and this many lines.
+pub fn Thresholds.judge(self, trial: Trial, design: DesignId, replicates: Int) -> List<Bool> {
   // A trial that sets thresholds is never judged.
   proved require trial.id.purpose != :calibration
 
   // Each marker is flagged for its own score.
-  claim result.size == trial.stages[stage].scores[depth].at(replicates).size
-  claim every marker, score in trial.stages[stage].scores[depth].at(replicates) {
-    result[marker] == (score > @at(stage, depth, replicates))
+  claim result.size == trial.scores.at(design).at(replicates).size
+  claim every marker, score in trial.scores.at(design).at(replicates) {
+    result[marker] == (score > @at(design, replicates))
   }
 
   // A score of 0, which is what a target has if it didn't rise, is never flagged.
-  claim every marker, score in trial.stages[stage].scores[depth].at(replicates) {
+  claim every marker, score in trial.scores.at(design).at(replicates) {
     if score == 0 { not result[marker] }
   }
 
   // A trial raises an alarm just when its peak beats the threshold, which was picked from peaks.
   claim every peak: Score {
-    if is_peak(peak, trial.stages[stage].scores[depth].at(replicates)) {
-      result.has(true) == (peak > @at(stage, depth, replicates))
+    if is_peak(peak, trial.scores.at(design).at(replicates)) {
+      result.has(true) == (peak > @at(design, replicates))
     }
   }
 
-  threshold = @at(stage, depth, replicates)
-  trial.stages[stage].scores[depth].at(replicates).map(score => score > threshold)
+  threshold = @at(design, replicates)
+  trial.scores.at(design).at(replicates).map(score => score > threshold)
 }

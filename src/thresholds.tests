@@ -37,5 +37,6 @@ test "a score that only equals the threshold isn't flagged" {
   var study = small_study()
   study.stock.founders.truncate(1)
   trial = run_trial(study, TrialId { purpose: :selection, number: 0 })
-  expect calibrate(study, 19, 0.05).judge(trial, 1, 0, 4) == [false, false, false, false]
+  expect calibrate(study, 19, 0.05).judge(trial, DesignId { stage: 1, depth: 0 }, 4)
+    == [false, false, false, false]
 }

@@ -1,11 +1,12 @@
 // A trial is one simulated run of the whole experiment, with all of its replicate lines.
 import random
 import ./amount { Amount }
+import ./by_design { ByDesign }
 import ./by_replicates { ByReplicates }
 import ./line { Census, breed_line, keeps_losses }
 import ./reads { Evidence, Score, sequence }
 import ./scoresheet { Scoresheet }
-import ./selection { targets_among }
+import ./selection { Favored, targets_among }
 import ./study { Study }
 
 pub type Purpose =
@@ -22,50 +23,29 @@ pub proof fn trials_are_separate(a: TrialId, b: TrialId) {
   claim (a.stream() == b.stream()) == (a == b)
 }
 
-// How a trial stands if it ends at one stage.
-pub data Outcome {
-  // Each line's true counts.
-  lines: List<Census> = [],
-  // `scores[depth]` has each marker's score from the first so many lines. In a trial with the
-  // advantages, a target's is 0 unless its reads rose in those lines.
-  scores: List<ByReplicates<List<Score>>> = [],
-}
+// One of a trial's lines, with its true counts at generation 0 and at each stage.
+pub data Line { seed: u64, founded: Census, stages: List<Census> }
+
+// Each marker's score from the first line, from the first two, and so on.
+pub type Scores = ByReplicates<List<Score>>
 
 pub type Trial {
   pub readonly id: TrialId,
-  // Each line's true counts at generation 0.
-  pub readonly founded: List<Census>,
-  pub readonly stages: List<Outcome>,
+  pub readonly lines: List<Line>,
+  // In a trial with the advantages, a target scores 0 unless its reads rose in the lines scored.
+  pub readonly scores: ByDesign<Scores>,
 }
 
-spec fn Trial.has_sound_counts(self, size: Int) -> Bool {
-  (every start in @founded { adds_up(start, size) })
-    and (every outcome in @stages {
-      (every end in outcome.lines { adds_up(end, size) }) and follows(@founded, outcome.lines)
-    })
-    and every later in 0..@stages.size {
-      every earlier in 0..later { follows(@stages[earlier].lines, @stages[later].lines) }
-    }
-}
-
-spec fn adds_up(census: Census, size: Int) -> Bool {
-  every count in census.counts {
-    count.zeros >= 0 and count.ones >= 0 and count.zeros + count.ones == 2 * size
-  }
-}
-
-// Whether each line still lacks every variant that it lacked earlier.
-spec fn follows(earlier: [Census], later: [Census]) -> Bool {
-  earlier.size == later.size and every line, census in earlier { keeps_losses(census, later[line]) }
-}
+// A line's seed opens a stream of random numbers for each generation's reads, which has that
+// generation's number. Breeding takes a number that no generation has. So a line's history doesn't
+// depend on how it's sequenced, and a generation's reads don't depend on the other stages.
+const breeding_stream = -1
 
 pub fn run_trial(study: Study, id: TrialId) -> Trial {
-  claim result.id == id
-  claim result.founded.size == study.replicates and result.stages.size == study.generations.size
+  claim result.id == id and result.lines.size == study.replicates
 
   // The counts that a trial hands on total twice the population, and no lost variant returns.
-  claim result.has_sound_counts(study.population)
-  claim every start in result.founded { start.counts.size == study.stock.genome.markers.size }
+  claim every line in result.lines { line.has_sound_counts(study) }
 
   // Calibration and control trials are neutral.
   claim before breed_line(_, favored, _, _, _) {
@@ -93,7 +73,9 @@ pub fn run_trial(study: Study, id: TrialId) -> Trial {
   claim before sequence(_, coverage, _) { study.coverages.has(coverage) }
 
   // Each depth's scores are from reads that were drawn at its own coverage.
-  claim every depth, coverage in study.coverages { result.was_sequenced_at(depth, coverage) }
+  claim every depth, coverage in study.coverages {
+    was_sequenced_at(result.scores.by_depth, depth, coverage)
+  }
 
   // Comparing generations or coverages breeds no extra lines.
   claim breed_line.calls.size == study.replicates
@@ -104,97 +86,87 @@ pub fn run_trial(study: Study, id: TrialId) -> Trial {
   }
 
   favored = if id.purpose == :selection { study.favored[..] } else { study.favored[..0] }
-  generations = List.filled_by(study.generations.size + 1, at => if at == 0 {
-    0
-  } else {
-    Int(study.generations[at - 1])
-  })
+  lines = breed_lines(study, favored, line_seeds(study, id))
+  scores = score_designs(study, lines, targets_among(favored))
+  Trial { id, lines, scores }
+}
 
-  var trial = Trial { id, founded: [], stages: study.generations.map(_ => Outcome {}) }
-  var line_seeds = random.stream(study.seed, id.stream())
-  seeds = List.filled_by(study.replicates, _ => line_seeds.next())
+fn line_seeds(study: Study, id: TrialId) -> List<u64> {
+  var rng = random.stream(study.seed, id.stream())
+  List.filled_by(study.replicates, _ => rng.next())
+}
+
+fn breed_lines(study: Study, favored: [Favored], seeds: [u64]) -> List<Line> {
+  var counted: List<Int> = [0]
+  for generation in study.generations { counted.push(generation) }
+
+  var lines = List<Line>()
   for seed in seeds {
-    // The lines so far have sound counts, and `breed_line` vouches for each new one.
-    invariant trial.has_sound_counts(study.population)
-
-    var breeding = random.stream(seed, -1)
-    var censuses = breed_line(study.stock, favored, study.population, generations, edit breeding)
-    trial.founded.push(censuses.remove(0))
-    spec before = trial.stages
-    spec ends = censuses
-    for stage, census in take censuses {
-      invariant every at in 0..trial.stages.size {
-        trial.stages[at].lines
-          == if at < stage { before[at].lines + [ends[at]] } else { before[at].lines }
-      }
-
-      trial.stages[stage].lines.push(census)
-    }
+    var rng = random.stream(seed, breeding_stream)
+    var censuses = breed_line(study.stock, favored, study.population, counted, edit rng)
+    founded = censuses.remove(0)
+    lines.push(Line { seed, founded, stages: censuses })
   }
 
-  targets = targets_among(favored)
-  for depth, coverage in study.coverages {
-    // Each earlier coverage has its scores in its own place, so this one's go at `depth`.
-    invariant every done in 0..depth { trial.was_sequenced_at(done, study.coverages[done]) }
-    invariant every outcome in trial.stages { outcome.scores.size == depth }
-
-    trial.add_depth(trial.score_lines(study, seeds, coverage, targets))
-  }
-
-  trial
+  lines
 }
 
-fn Trial.add_depth(edit self, take by_stage: List<ByReplicates<List<Score>>>) {
-  require by_stage.size == @stages.size
-  claim @id == old @id and @founded == old @founded and @stages.size == (old @stages).size
-  claim every stage, outcome in @stages {
-    outcome.lines == (old @stages)[stage].lines
-      and outcome.scores == (old @stages)[stage].scores + [(old by_stage)[stage]]
-  }
-
-  for stage, scores in take by_stage { @stages[stage].scores.push(scores) }
+fn score_designs(study: Study, lines: [Line], targets: [Size]) -> ByDesign<Scores> {
+  var by_depth = List<List<Scores>>()
+  for coverage in study.coverages { by_depth.push(score_stages(study, lines, coverage, targets)) }
+  ByDesign { by_depth }
 }
 
-// Whether the scores at this depth are the ones that came of sequencing with this coverage.
-spec fn Trial.was_sequenced_at(self, depth: Int, coverage: Amount) -> Bool {
-  any Trial.score_lines(_, _, _, drawn, _) returned by_stage {
-    drawn == coverage and by_stage.size == @stages.size and every stage, outcome in @stages {
-      0 <= depth < outcome.scores.size and outcome.scores[depth] == by_stage[stage]
-    }
-  }
-}
-
-// Sequences every line with one coverage. It returns each stage's scores.
-fn Trial.score_lines(
-  self,
-  study: Study,
-  seeds: [u64],
-  coverage: Amount,
-  targets: [Size],
-) -> List<ByReplicates<List<Score>>> {
-  claim result.size == @stages.size
+// Sequences every line with one coverage, and returns each stage's scores. The stages share their
+// reads of generation 0.
+fn score_stages(study: Study, lines: [Line], coverage: Amount, targets: [Size]) -> List<Scores> {
+  claim result.size == study.generations.size
 
   // Every read is drawn at this coverage, and scored as one of that many.
   claim before sequence(_, drawn, _) { drawn == coverage }
   claim before Evidence.add(_, _, _, scored) { scored == coverage }
 
-  var sheets = @stages.map(_ => Scoresheet(study.stock.genome.markers.size, targets))
-  for line, seed in seeds {
-    before = read_pool(@founded[line], coverage, seed, 0)
+  var sheets = study.generations.map(_ => Scoresheet(study.stock.genome.markers.size, targets))
+  for line in lines {
+    before = read_pool(line.founded, coverage, line.seed, 0)
     for stage, edit sheet in sheets {
-      after = read_pool(@stages[stage].lines[line], coverage, seed, study.generations[stage])
+      after = read_pool(line.stages[stage], coverage, line.seed, study.generations[stage])
       sheet.add_line(before, after, coverage)
     }
   }
 
-  var by_stage = List<ByReplicates<List<Score>>>()
+  var by_stage = List<Scores>()
   for sheet in take sheets { by_stage.push(sheet.into_scores()) }
   by_stage
 }
 
-// Breeding and each generation's reads have their own streams, which start again for each coverage,
-// so that an outcome doesn't depend on which other stages or depths were asked for.
+// The generation's stream starts again for each coverage, so that its reads don't depend on which
+// other coverages were asked for.
 fn read_pool(census: Census, coverage: Amount, line_seed: u64, generation: Int) -> List<Int> {
-  var sequencing = random.stream(line_seed, generation)
-  sequence(census, coverage, edit sequencing)
+  var rng = random.stream(line_seed, generation)
+  sequence(census, coverage, edit rng)
+}
+
+spec fn Line.has_sound_counts(self, study: Study) -> Bool {
+  @founded.counts.size == study.stock.genome.markers.size
+    and adds_up(@founded, study.population)
+    and @stages.size == study.generations.size
+    and every later, census in @stages {
+      adds_up(census, study.population)
+        and keeps_losses(@founded, census)
+        and every earlier in 0..later { keeps_losses(@stages[earlier], census) }
+    }
+}
+
+spec fn adds_up(census: Census, size: Int) -> Bool {
+  every count in census.counts {
+    count.zeros >= 0 and count.ones >= 0 and count.zeros + count.ones == 2 * size
+  }
+}
+
+// Whether the scores at this depth are the ones that came of sequencing with this coverage.
+spec fn was_sequenced_at(by_depth: [List<Scores>], depth: Int, coverage: Amount) -> Bool {
+  any score_stages(_, _, drawn, _) returned by_stage {
+    drawn == coverage and 0 <= depth < by_depth.size and by_depth[depth] == by_stage
+  }
 }

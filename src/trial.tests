@@ -1,6 +1,6 @@
 import ./findings { Method, run_study }
-import ./samples { fits_chance, small_study, stock_of }
-import ./selection { Favored }
+import ./samples { fits_chance, scores_at, small_study, stock_of }
+import ./study { DesignId }
 
 fn first_trial(study: Study, purpose: Purpose) -> Trial {
   run_trial(study, TrialId { purpose, number: 0 })
@@ -19,8 +19,8 @@ test "no line is shared between trials, seeds or replicates" {
     for purpose in Purpose.all {
       for number in 0..3 {
         trial = run_trial(study, TrialId { purpose, number })
-        for at, start in trial.founded {
-          histories.add((start.counts + trial.stages[1].lines[at].counts).map(count => count.ones))
+        for line in trial.lines {
+          histories.add((line.founded.counts + line.stages[1].counts).map(count => count.ones))
         }
       }
     }
@@ -50,7 +50,7 @@ test "no line comes again in any trial of the next seed" {
     for purpose in Purpose.all {
       for number in 0..50 {
         trial = run_trial(Study { ..study, seed }, TrialId { purpose, number })
-        for start in trial.founded { foundings.add(start.counts.map(count => count.ones)) }
+        for line in trial.lines { foundings.add(line.founded.counts.map(count => count.ones)) }
       }
     }
   }
@@ -61,35 +61,40 @@ test "no line comes again in any trial of the next seed" {
 test "asking for fewer stages or replicates doesn't change the rest" {
   full = first_trial(small_study(), :selection)
   part = first_trial(Study { ..small_study(), generations: [8], replicates: 2 }, :selection)
-  expect part.stages[0].scores[0].values == full.stages[1].scores[0].values[..2]
+  expect scores_at(part, 0).values == scores_at(full, 1).values[..2]
 }
 
 test "each depth has the lines and the scores that it has alone" {
   (depth, coverage) = each((0, Amount(1)), (1, 7), (2, 30))
   all = first_trial(Study { ..small_study(), coverages: [1, 7, 30] }, :selection)
   alone = first_trial(Study { ..small_study(), coverages: [coverage] }, :selection)
-  expect all.founded == alone.founded
-  for stage, outcome in all.stages {
-    expect alone.stages[stage] == Outcome { lines: outcome.lines, scores: [outcome.scores[depth]] }
+  expect all.lines == alone.lines
+  for stage in 0..2 {
+    expect all.scores.at(DesignId { stage, depth }) == scores_at(alone, stage)
   }
 }
 
 test "with deep reads, a score compares generation 0 with its own stage in the lines so far" {
   trial = first_trial(Study { ..small_study(), replicates: 2, coverages: [60_000] }, :selection)
-  for outcome in trial.stages {
+  for stage in 0..2 {
     var exact = Evidence {}
-    for at, end in outcome.lines {
-      exact.add(1000 * trial.founded[at].counts[0].ones, 1000 * end.counts[0].ones, 60_000)
-      expect (F64(outcome.scores[0].at(at + 1)[0].units) / F64(exact.score().units) - 1.0).abs()
-        < 0.15
-      expect outcome.scores[0].at(at + 1)[3] == 0
+    for replicates in 1..=2 {
+      line = trial.lines[replicates - 1]
+      exact.add(
+        1000 * line.founded.counts[0].ones,
+        1000 * line.stages[stage].counts[0].ones,
+        60_000,
+      )
+      scores = scores_at(trial, stage).at(replicates)
+      expect (F64(scores[0].units) / F64(exact.score().units) - 1.0).abs() < 0.15
+      expect scores[3] == 0
     }
   }
 }
 
 // With one line and one read, the score is 1 if the reads at the start and the end differ, or
 // else 0.
-fn reads_differ(trial: Trial, stage: Size) -> Bool { trial.stages[stage].scores[0].at(1)[0] > 0 }
+fn reads_differ(trial: Trial, stage: Size) -> Bool { scores_at(trial, stage).at(1)[0] > 0 }
 
 // Neutral trials of one line of two flies, with one read of one marker at generations 0, 1 and 2.
 fn one_read_trials() -> List<Trial> {
@@ -108,8 +113,8 @@ fn one_read_trials() -> List<Trial> {
 
 // How many of such a line's four haplotypes had variant 1 in each generation.
 fn copies(trial: Trial) -> [Int; 3] {
-  ends = trial.stages.map(outcome => outcome.lines[0].counts[0].ones)
-  [trial.founded[0].counts[0].ones, ends[0], ends[1]]
+  ends = trial.lines[0].stages.map(census => census.counts[0].ones)
+  [trial.lines[0].founded.counts[0].ones, ends[0], ends[1]]
 }
 
 test "each generation's reads are drawn independently of the others" {
@@ -137,12 +142,11 @@ fn reads_of(
   coverage: Amount,
 ) -> List<(List<Int>, List<Int>)> {
   var seeds = random.stream(study.seed, trial.id.stream())
-  List.filled_by(study.replicates, line => {
+  trial.lines.map(line => {
     seed = seeds.next()
-    end = trial.stages[stage].lines[line]
     (
-      read_pool(trial.founded[line], coverage, seed, 0),
-      read_pool(end, coverage, seed, study.generations[stage]),
+      read_pool(line.founded, coverage, seed, 0),
+      read_pool(line.stages[stage], coverage, seed, study.generations[stage]),
     )
   })
 }

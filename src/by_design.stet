@@ -1,0 +1,23 @@
+// Results for each of a study's designs.
+import ./study { DesignId, Study }
+
+// `by_depth` has a list for each coverage, with a value for each stage.
+pub data ByDesign<T> { by_depth: List<List<T>> }
+
+pub fn ByDesign.filled_by(study: Study, value_for: fn(DesignId) -> T) -> ByDesign<T> {
+  ByDesign {
+    by_depth: List.filled_by(study.coverages.size, depth => {
+      List.filled_by(study.generations.size, stage => value_for(DesignId { stage, depth }))
+    }),
+  }
+}
+
+pub fn ByDesign.at(self, design: DesignId) -> edit T { @by_depth[design.depth][design.stage] }
+
+pub fn ByDesign.map<T, U>(self, convert: fn(T) -> U) -> ByDesign<U> {
+  ByDesign { by_depth: @by_depth.map(by_stage => by_stage.map(convert)) }
+}
+
+pub spec fn ByDesign.has(self, design: DesignId) -> Bool {
+  design.depth < @by_depth.size and design.stage < @by_depth[design.depth].size
+}
