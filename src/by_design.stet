@@ -21,3 +21,13 @@ pub fn ByDesign.map<T, U>(self, convert: fn(T) -> U) -> ByDesign<U> {
 pub spec fn ByDesign.has(self, design: DesignId) -> Bool {
   design.depth < @by_depth.size and design.stage < @by_depth[design.depth].size
 }
+
+// Other claims are worded with `has` and `at`, so a slip in either would change them too.
+pub proof fn each_design_has_its_place<T>(results: ByDesign<T>) {
+  claim every depth, by_stage in results.by_depth {
+    every stage, value in by_stage {
+      results.has(DesignId { stage, depth })
+        and identical(results.at(DesignId { stage, depth }), value)
+    }
+  }
+}

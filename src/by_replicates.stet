@@ -18,3 +18,9 @@ pub fn ByReplicates.push(edit self, take value: T) { @values.push(value) }
 pub fn ByReplicates.map<T, U>(self, convert: fn(T) -> U) -> ByReplicates<U> {
   ByReplicates { values: @values.map(convert) }
 }
+
+// Other claims are worded with `most` and `at`, so a slip in either would change them too.
+pub proof fn replicates_count_from_one<T>(results: ByReplicates<T>) {
+  claim results.most() == results.values.size
+  claim every at, value in results.values { identical(results.at(at + 1), value) }
+}
