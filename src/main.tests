@@ -1,6 +1,10 @@
 // These tests run the real main on a simulated machine.
 import shlex
 import server/scenarios { CommandResult, run_command, start_command }
+import ./findings { Method }
+import ./inputs { make_stock, parse_founders, parse_rates }
+import ./selection { Favored }
+import ./study { Study }
 
 const founders = """
   marker,chromosome,position,A,B,C,D
