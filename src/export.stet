@@ -2,7 +2,7 @@
 import csv
 import io
 import ./amount { Amount }
-import ./report { Report, ratio }
+import ./results { Results }
 
 const columns: List<Text> = [
   "population", "generations", "replicates", "threshold",
@@ -12,18 +12,16 @@ const columns: List<Text> = [
 ]
 
 // Writes a row for each design, number of replicates and marker.
-pub fn write_csv(report: Report, add: fn([u8]) fails io.Error) {
-  markers = report.stock.genome.markers
-  roles = report.roles()
-  trials = report.method.judged_trials
+pub fn write_csv(results: Results, add: fn([u8]) fails io.Error) {
+  markers = results.stock.genome.markers
+  roles = results.roles()
   var out = csv.Writer.for_programs(',', line_ending: :lf)
   out.write_row(columns)
-  for number, finding in report.findings {
-    (lines, haplotypes) = (report.lines_bred(finding), report.haplotypes_bred(finding))
+  for number, finding in results.findings {
     for replicates in 1..=finding.thresholds.most() {
-      purchase = purchase_cells(report, number, replicates)
+      purchase = purchase_cells(results, number, replicates)
       for index, marker in markers {
-        fate = finding.selection.fates[index]
+        shares = results.shares(finding, index)
         role: List<Text> = match roles[index] {
           :favored => ["favored", "", ""]
           :linked(neighbor, centimorgans) => [
@@ -41,17 +39,17 @@ pub fn write_csv(report: Report, add: fn([u8]) fails io.Error) {
           "{finding.thresholds.at(replicates)}",
         ]
         place: List<Text> = [marker.name, marker.chromosome, "{marker.position}"]
-        shares = [
-          ratio(finding.selection.flags.at(replicates).by_marker[index], trials),
-          ratio(finding.control.flags.at(replicates).by_marker[index], trials),
-          ratio(fate.ones_at_start, haplotypes),
-          ratio(fate.ones_at_end, haplotypes),
-          ratio(fate.fixed, lines),
-          ratio(fate.lost, lines),
-          ratio(finding.control.fates[index].lost, lines),
+        figures = [
+          results.per_trial(finding.selection.flags.at(replicates).by_marker[index]),
+          results.per_trial(finding.control.flags.at(replicates).by_marker[index]),
+          shares.start,
+          shares.end,
+          shares.fixed,
+          shares.lost,
+          shares.lost_in_controls,
         ]
         out.write_row(
-          design + place + role + shares.map(share => share.to_fixed(4)) + copy purchase
+          design + place + role + figures.map(figure => figure.to_fixed(4)) + copy purchase
         )
       }
 
@@ -61,9 +59,9 @@ pub fn write_csv(report: Report, add: fn([u8]) fails io.Error) {
 }
 
 // The coverage, cost and plan of the rows for this finding and number of replicates.
-fn purchase_cells(report: Report, number: Size, replicates: Amount) -> List<Text> {
-  finding = report.findings[number]
-  advice = report.advice else return ["{finding.coverage}", "", ""]
+fn purchase_cells(results: Results, number: Size, replicates: Amount) -> List<Text> {
+  finding = results.findings[number]
+  advice = results.advice else return ["{finding.coverage}", "", ""]
   chosen = advice.choice.offer
   is_chosen = number == chosen.finding and replicates == chosen.experiment.replicates
   [

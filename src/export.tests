@@ -1,9 +1,9 @@
 import ./costs { Cost }
-import ./samples { made_up_advice, made_up_comparison, made_up_report }
+import ./samples { made_up_advice, made_up_comparison, made_up_results }
 
 test "the whole table, worked out by hand" {
   var written = List<u8>()
-  write_csv(made_up_report(), bytes => written.extend(bytes))
+  write_csv(made_up_results(), bytes => written.extend(bytes))
   expect written.utf8_lossy() == """
     population,generations,replicates,threshold,marker,chromosome,position,role,neighbor,neighbor_cm,flagged,flagged_in_controls,start,end,fixed,lost,lost_in_controls,coverage,cost,plan
     5,8,1,12.50,m0,2,1,favored,,,0.5000,0.0000,0.2500,0.9000,0.6000,0.0500,0.4000,30,,

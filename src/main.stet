@@ -6,21 +6,22 @@ import ./export { write_csv }
 import ./findings { Finding, recheck, run_study }
 import ./options { Options }
 import ./plan { Goal }
-import ./report { Advice, Report }
+import ./report { report_text, warning }
 import ./request { make_request }
+import ./results { Advice, Results }
 
 fn main() -> u8 {
   options = cli.read<Options>("drift") catch e { return cli.report(e) }
-  report = run(options) catch e {
+  results = run(options) catch e {
     return io.report(2, "drift: {system.unquoted_line(e.message)}")
   }
 
-  if options.csv and report.warning() is some(warning) { io.print_error(warning) }
+  if options.csv and warning(results) is some(line) { io.print_error(line) }
 
   io.with_stdout(add => if options.csv {
-    write_csv(report, add)
+    write_csv(results, add)
   } else {
-    add(report.text())
+    add(report_text(results))
   }) catch e {
     return io.report(3, "drift: the output is incomplete: {e}")
   }
@@ -28,7 +29,7 @@ fn main() -> u8 {
   0
 }
 
-fn run(options: Options) -> Report {
+fn run(options: Options) -> Results {
   // Every study is run as the options say,
   claim before run_study(study, method) { options.asks_for(study) and options.judges_by(method) }
 
@@ -73,7 +74,7 @@ fn run(options: Options) -> Report {
     Advice { goal, choice, rechecked }
   })
 
-  Report {
+  Results {
     stock: request.stock,
     favored: request.favored,
     coverages: request.designs.coverages,

@@ -250,7 +250,7 @@ fn tiny_study() -> Study {
 fn report_on(studies: [Study], method: Method) -> Text {
   Study { stock, favored, coverages, seed, .. } = studies[0]
   findings = studies.flat_map(study => run_study(study, method))
-  Report { stock, favored, coverages, seed, method, findings }.text()
+  report_text(Results { stock, favored, coverages, seed, method, findings })
 }
 
 test "an option that's left out has its default" with scenarios {

@@ -1,10 +1,11 @@
 import random
 import ./by_replicates { ByReplicates }
-import ./findings { Fate }
-import ./samples { made_up_advice, made_up_comparison, made_up_report, stock_of }
+import ./findings { Fate, Flags, Tally }
+import ./samples { made_up_advice, made_up_comparison, made_up_results, stock_of }
+import ./selection { Favored }
 
 test "the whole report, worked out by hand" {
-  expect made_up_report().text() == """
+  expect report_text(made_up_results()) == """
     4 markers on 2 chromosomes, 8 founders, 30 reads per marker, seed 7
     Trials: 19 neutral to set thresholds, 10 with the advantages, 10 neutral controls
     Favored: m0, advantage 0.5, dominance 0.5
@@ -33,7 +34,7 @@ test "the whole report, worked out by hand" {
 }
 
 test "each favored variant and each design has its own results, worked out by hand" {
-  expect made_up_comparison().text() == """
+  expect report_text(made_up_comparison()) == """
     5 markers on 3 chromosomes, 4 founders, 100 reads per marker, seed -3
     Trials: 9 neutral to set thresholds, 10 with the advantages, 10 neutral controls
     Favored: m3, advantage 0.2, dominance 1
@@ -84,7 +85,7 @@ test "each favored variant and each design has its own results, worked out by ha
 
 test "with prices, the summary ends with the most replicates that a target needs, and their cost" {
   // The dearer design is over this budget, and is still reported.
-  expect made_up_advice(100).summary() == """
+  expect summary(made_up_advice(100)) == """
     Replicates needed to detect each variant in 60% of trials, with 20% false alarms
       Flies  Generations      m3  m1  Replicates    Cost
           5            8  over 2   2           -       -
@@ -94,13 +95,13 @@ test "with prices, the summary ends with the most replicates that a target needs
 }
 
 test "the plan or the nearest follows the summary, with its targets in their order" {
-  expect made_up_advice(212.01).text().split_text("\n\n").list()[2] == """
+  expect report_text(made_up_advice(212.01)).split_text("\n\n").list()[2] == """
     Plan: 2 replicates of 10 flies, 20 generations, 100 reads, costing 212.01
       Favored         Detected       Rechecked
            m3  100.0% (72-100)  80.0%  (49-94)
            m1   80.0%  (49-94)  20.0%   (6-51)
     """
-  expect made_up_advice(52).text().split_text("\n\n").list()[2] == """
+  expect report_text(made_up_advice(52)).split_text("\n\n").list()[2] == """
     No plan. Nearest: 1 replicate of 5 flies, 8 generations, 100 reads, costing 26.01
       Favored        Detected       Rechecked
            m3  20.0%   (6-51)  80.0%  (49-94)
@@ -109,34 +110,35 @@ test "the plan or the nearest follows the summary, with its targets in their ord
 }
 
 test "every coverage in the first line has its thousands grouped, as a single one does" {
-  expect Report { ..made_up_report(), coverages: [1000] }.coverages_text() == "1,000 reads"
-  expect Report { ..made_up_report(), coverages: [5, 1000, 2000] }.coverages_text()
+  expect coverages_text(Results { ..made_up_results(), coverages: [1000] }) == "1,000 reads"
+  expect coverages_text(Results { ..made_up_results(), coverages: [5, 1000, 2000] })
     == "5, 1,000 or 2,000 reads"
 }
 
 test "a marker that's only flagged as often as chance allows isn't carried along" {
-  var report = made_up_report()
-  report.findings[0].selection.flags.at(2).by_marker[1] = 1
-  expect report.text().ends_with("Neutral markers carried along, with 2 replicates: none\n")
+  var results = made_up_results()
+  results.findings[0].selection.flags.at(2).by_marker[1] = 1
+  expect report_text(results).ends_with("Neutral markers carried along, with 2 replicates: none\n")
 }
 
 test "a variant with no advantage isn't said to carry a marker along" {
-  var report = made_up_report()
-  report.favored[0].advantage = 0.0
-  expect report.text().ends_with("Neutral markers carried along, with 2 replicates: none\n")
+  var results = made_up_results()
+  results.favored[0].advantage = 0.0
+  expect report_text(results).ends_with("Neutral markers carried along, with 2 replicates: none\n")
 }
 
 test "a long list of carried markers is cut to the most often flagged" {
-  var report = made_up_report()
-  report.stock = stock_of(List.filled_by(13, at => ("2", F64(at))), ["1111111111111"])
-  report.findings[0].selection = Tally {
+  var results = made_up_results()
+  results.stock = stock_of(List.filled_by(13, at => ("2", F64(at))), ["1111111111111"])
+  results.findings[0].control.fates = List.filled(13, Fate {})
+  results.findings[0].selection = Tally {
     fates: List.filled(13, Fate {}),
     flags: ByReplicates.filled_by(2, _ => Flags {
       by_marker: [10, 2, 3, 4, 5, 6, 7, 8, 9, 10, 9, 3, 2],
     }),
   }
 
-  lines = report.carried_along(report.findings[0], report.roles()).lines()
+  lines = carried_along(results, results.findings[0], results.roles()).lines()
   expect lines[0]
     == "Neutral markers carried along, with 2 replicates: 12 (the 10 most often flagged)"
   expect lines[2..].map(line => line.trim().cut(' ').0)
@@ -145,14 +147,15 @@ test "a long list of carried markers is cut to the most often flagged" {
 
 test "carried markers are ranked by their flags, then the cM shown, then their order" (seed: Int) {
   // The gaps are thousandths of a cM, so many distances look alike, or are halfway between two.
-  var rng = random.new(seed), report = made_up_report()
+  var rng = random.new(seed), results = made_up_results()
   thousandths = List.filled_by(25, _ => rng.below(40) + [0, 2650, 12_000][rng.below(3)]).sorted()
   places = thousandths.map(place => F64(place) / 1000.0)
   favored = [rng.below(12), rng.between(12, 24)]
   flagged = List.filled_by(25, _ => rng.between(9, 10))
-  report.stock = stock_of(places.map(place => ("2", place)), ["1".repeat(25)])
-  report.favored = favored.map(marker => Favored { marker, advantage: 0.5, dominance: 0.5 })
-  report.findings[0].selection = Tally {
+  results.stock = stock_of(places.map(place => ("2", place)), ["1".repeat(25)])
+  results.favored = favored.map(marker => Favored { marker, advantage: 0.5, dominance: 0.5 })
+  results.findings[0].control.fates = List.filled(25, Fate {})
+  results.findings[0].selection = Tally {
     fates: List.filled(25, Fate {}),
     flags: ByReplicates.filled_by(2, _ => Flags { by_marker: flagged }),
   }
@@ -164,7 +167,7 @@ test "carried markers are ranked by their flags, then the cM shown, then their o
     ranks.push((-flagged[marker], distance.to_fixed(2).pad_start(5), marker))
   }
 
-  rows = report.carried_along(report.findings[0], report.roles())
+  rows = carried_along(results, results.findings[0], results.roles())
     .lines()[2..]
     .map(row => row.words().list())
   expect rows.map(cells => "{cells[0]} at {cells[2]}")

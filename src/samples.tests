@@ -7,7 +7,7 @@ import ./genome { Genome, Marker }
 import ./haplotype { Haplotype, Variant }
 import ./plan { Goal }
 import ./population { Stock }
-import ./report { Advice, Report }
+import ./results { Advice, Results }
 import ./selection { Favored }
 import ./study { DesignId, Study }
 import ./trial { Scores, Trial }
@@ -98,8 +98,8 @@ pub fn wide_study() -> Study {
   }
 }
 
-// A report of `small_study` with made-up totals, from 10 trials of 2 lines of 5 flies.
-pub fn made_up_report() -> Report {
+// Made-up totals for `small_study`, from 10 trials of 2 lines of 5 flies.
+pub fn made_up_results() -> Results {
   study = small_study()
   selection = Tally {
     fates: [fate(50, 180, 1, 12), fate(52, 170, 2, 9), fate(100, 98, 3, 4), fate(0, 0, 20, 0)],
@@ -111,7 +111,7 @@ pub fn made_up_report() -> Report {
     flags: ByReplicates { values: [flags([0, 0, 0, 0], 0), flags([0, 1, 1, 0], 1)] },
   }
 
-  Report {
+  Results {
     stock: study.stock,
     favored: study.favored,
     coverages: [30],
@@ -132,7 +132,7 @@ pub fn made_up_report() -> Report {
 
 // Made-up totals for two designs, from 10 trials of 2 lines. The favored markers are m3 and then
 // m1, so that neither is the first marker, and each has a linked one.
-pub fn made_up_comparison() -> Report {
+pub fn made_up_comparison() -> Results {
   small = Finding {
     population: 5,
     generations: 8,
@@ -187,7 +187,7 @@ pub fn made_up_comparison() -> Report {
     },
   }
 
-  Report {
+  Results {
     stock: stock_of(
       [("2", 0.0), ("2", 1.5), ("3", 0.0), ("3", 4.0), ("4", 0.0)],
       ["11110", "10111", "00001", "00000"],
@@ -204,11 +204,11 @@ pub fn made_up_comparison() -> Report {
 }
 
 // `made_up_comparison` with prices, at which a line of each design costs 26.002 and 106.002.
-pub fn made_up_advice(budget: Cost) -> Report {
-  report = made_up_comparison()
+pub fn made_up_advice(budget: Cost) -> Results {
+  results = made_up_comparison()
   goal = Goal { targets: [3, 1], prices: Prices { fly: 0.5, pool: 3, read: 0.00001 }, budget }
-  choice = goal.choose(report.findings, report.method)
-  Report { ..report, advice: Advice { goal, choice, rechecked: flags([0, 2, 0, 8, 0], 8) } }
+  choice = goal.choose(results.findings, results.method)
+  Results { ..results, advice: Advice { goal, choice, rechecked: flags([0, 2, 0, 8, 0], 8) } }
 }
 
 fn flags(by_marker: [Int], at_all: Int) -> Flags { Flags { by_marker, at_all } }
