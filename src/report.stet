@@ -1,10 +1,11 @@
 // Writes the results as a report for people to read.
 import unicode { Align }
+import ./carried { carried_along }
+import ./findings { Finding, Method }
 import ./neighbors { Role }
 import ./plan { Goal, Offer }
 import ./results { Advice, Results }
-import ./findings { Finding }
-import ./thresholds { Share, whole }
+import ./thresholds { Share }
 
 const most_carried_shown = 10
 
@@ -16,7 +17,7 @@ pub fn report_text(results: Results) -> Text {
     sections.push("== {design_text(finding, with_reads: compares_coverages(results))} ==\n")
     sections.push(detections(results, finding, roles))
     sections.push(losses(results, finding, roles))
-    sections.push(carried_along(results, finding, roles))
+    sections.push(carried_text(results, finding, roles))
   }
 
   sections.join("\n")
@@ -31,13 +32,14 @@ fn design_text(finding: Finding, with_reads: Bool) -> Text {
 
 fn introduction(results: Results) -> Text {
   markers = results.stock.genome.markers
+  method = results.method
   chromosomes = Set.of(markers.map(marker => marker.chromosome)).size
   var text = "{markers.size.with_noun("marker", "markers")} on "
   text += "{chromosomes.with_noun("chromosome", "chromosomes")}, "
   text += "{results.stock.founders.size.with_noun("founder", "founders")}, "
   text += "{coverages_text(results)} per marker, seed {results.seed}\n"
-  text += "Trials: {results.method.calibration_trials} neutral to set thresholds, "
-  text += "{results.method.judged_trials} with the advantages, {results.method.judged_trials} neutral controls\n"
+  text += "Trials: {method.calibration_trials} neutral to set thresholds, "
+  text += "{method.judged_trials} with the advantages, {method.judged_trials} neutral controls\n"
   for variant in results.favored {
     text += "Favored: {name_of(results, variant.marker)}, "
     text += "advantage {variant.advantage}, dominance {variant.dominance}\n"
@@ -83,7 +85,8 @@ fn summary(results: Results) -> Text {
     rows.push(row)
   }
 
-  rates = "in {share_text(results.method.power)} of trials, with {share_text(results.method.false_alarms)} false alarms"
+  Method { power, false_alarms, .. } = results.method
+  rates = "in {share_text(power)} of trials, with {share_text(false_alarms)} false alarms"
   "Replicates needed to detect each variant {rates}\n{table_of(rows)}"
 }
 
@@ -168,47 +171,28 @@ fn losses(results: Results, finding: Finding, roles: [Role]) -> Text {
   text
 }
 
-// Lists the linked markers that were flagged more often than chance may flag any marker at all.
-fn carried_along(results: Results, finding: Finding, roles: [Role]) -> Text {
-  (trials, replicates) = (results.method.judged_trials, finding.thresholds.most())
-  flagged = finding.selection.flags.at(replicates).by_marker
-  var carried = markers_where(roles, (marker, role) => {
-    role is :linked(..) and flagged[marker] * whole > results.method.false_alarms.units * trials
-  })
-
-  // Ties go to the closer, by the very digits that are shown, and then stay in the genome's order.
-  carried.sort_by(marker => {
-    (_, centimorgans) = link_of(roles[marker])
-    (-flagged[marker], centimorgans.to_float() else panic("it was written from a number"))
-  })
-
-  var text =
-    "Neutral markers carried along, with {replicates.with_noun("replicate", "replicates")}: "
+fn carried_text(results: Results, finding: Finding, roles: [Role]) -> Text {
+  carried = carried_along(finding, roles, results.method)
+  replicates = finding.thresholds.most().with_noun("replicate", "replicates")
+  var text = "Neutral markers carried along, with {replicates}: "
   if carried.is_empty() { return "{text}none\n" }
   text += "{carried.size}"
   if carried.size > most_carried_shown { text += " (the {most_carried_shown} most often flagged)" }
 
   var rows: List<List<Text>> = [["Marker", "Neighbor", "cM", "Start", "End", "Flagged"]]
-  for marker in carried.first_items(most_carried_shown) {
-    (neighbor, centimorgans) = link_of(roles[marker])
-    shares = results.shares(finding, marker)
+  for shown in carried.first_items(most_carried_shown) {
+    shares = results.shares(finding, shown.marker)
     rows.push([
-      name_of(results, marker),
-      name_of(results, neighbor),
-      centimorgans,
+      name_of(results, shown.marker),
+      name_of(results, shown.neighbor),
+      "{shown.distance}",
       percent(shares.start),
       percent(shares.end),
-      percent(results.per_trial(flagged[marker])),
+      percent(results.per_trial(shown.trials_flagged)),
     ])
   }
 
   "{text}\n{table_of(rows)}"
-}
-
-// A carried marker's neighbor, and the centimorgans between them as the report shows them.
-fn link_of(role: Role) -> (Size, Text) {
-  :linked(neighbor, centimorgans) = role else panic("only linked markers are carried along")
-  (neighbor, centimorgans.to_fixed(2))
 }
 
 fn markers_where(roles: [Role], is_kept: fn(Size, Role) -> Bool) -> List<Size> {

@@ -138,7 +138,7 @@ test "a long list of carried markers is cut to the most often flagged" {
     }),
   }
 
-  lines = carried_along(results, results.findings[0], results.roles()).lines()
+  lines = carried_text(results, results.findings[0], results.roles()).lines()
   expect lines[0]
     == "Neutral markers carried along, with 2 replicates: 12 (the 10 most often flagged)"
   expect lines[2..].map(line => line.trim().cut(' ').0)
@@ -167,7 +167,7 @@ test "carried markers are ranked by their flags, then the cM shown, then their o
     ranks.push((-flagged[marker], distance.to_fixed(2).pad_start(5), marker))
   }
 
-  rows = carried_along(results, results.findings[0], results.roles())
+  rows = carried_text(results, results.findings[0], results.roles())
     .lines()[2..]
     .map(row => row.words().list())
   expect rows.map(cells => "{cells[0]} at {cells[2]}")
