@@ -1,4 +1,5 @@
 import ./costs { Cost }
+import ./printed { csv_rows }
 import ./samples { made_up_advice, made_up_comparison, made_up_results }
 
 test "the whole table, worked out by hand" {
@@ -42,6 +43,6 @@ test "with prices, each row has its own cost, and only the chosen ones are marke
   )
   var written = List<u8>()
   write_csv(made_up_advice(budget), bytes => written.extend(bytes))
-  ends = written.utf8_lossy().lines()[1..].map(line => line.split(',').list()[18..].join(","))
+  ends = csv_rows(written.utf8_lossy()).map(row => "{row.text("cost")},{row.text("plan")}")
   expect ends == marks.flat_map(mark => List.filled(5, copy mark))
 }

@@ -3,6 +3,7 @@ import shlex
 import server/scenarios { CommandResult, run_command, start_command }
 import ./findings { Method }
 import ./inputs { make_stock, parse_founders, parse_rates }
+import ./printed { Report, Row, csv_rows }
 import ./selection { Favored }
 import ./study { Study }
 
@@ -17,13 +18,22 @@ const founders = """
 
 const rates = "chromosome,start,cm_per_mb\n2,0,2\n3,0,2\n"
 const few_trials = "--replicates 3 --trials 20 --neutral-trials 39"
-const quick = "--coverage 30 {few_trials}"
-const no_design = "founders rates --favor gene=0.6 {few_trials}"
-const usual = "{no_design} --population 30 --generations 8 --coverage 30"
+
+// This command lacks only its sizes and generations, and the next is whole.
+const favoring_gene = "founders rates --favor gene=0.6 {few_trials}"
+const one_design = "{favoring_gene} --population 30 --generations 8 --coverage 30"
+
+// Installs the tool on a machine that has these files, each with its name and its text.
+fn with_files(files: [(Str, Str)], scene: fn()) {
+  scenarios.run(main, autostart: false, files: files.map(file => (file.0, file.1.bytes)), scene)
+}
 
 fn with_tool(scene: fn()) {
-  scenarios.run(main, autostart: false, files: [("founders", founders), ("rates", rates)], scene)
+  with_files([("founders", founders), ("rates", rates)], scene)
 }
+
+fn report_from(arguments: Str) -> Report { Report.of(run_command(arguments).stdout) }
+fn csv_from(arguments: Str) -> List<Row> { csv_rows(run_command("{arguments} --csv").stdout) }
 
 // Returns the first line of the message with which the command is refused.
 fn refusal(arguments: Str) -> Text {
@@ -34,10 +44,12 @@ fn refusal(arguments: Str) -> Text {
 
 test "the summary has a row for each design" with scenarios {
   with_tool(() => {
-    result =
-      run_command("founders rates --favor gene=0.6 --population 60,4 --generations 10,1,10 {quick}")
+    result = run_command(
+      "founders rates --favor gene=0.6 --population 60,4 --generations 10,1,10 --coverage 30 {few_trials}"
+    )
     expect (result.exit_code, result.stderr) == (0, "")
-    expect result.stdout.lines()[..10].join("\n") == """
+    report = Report.of(result.stdout)
+    expect "{report.introduction}\n\n{report.summary}" == """
       5 markers on 2 chromosomes, 4 founders, 30 reads per marker, seed 1
       Trials: 39 neutral to set thresholds, 20 with the advantages, 20 neutral controls
       Favored: gene, advantage 0.6, dominance 0.5
@@ -54,14 +66,17 @@ test "the summary has a row for each design" with scenarios {
 
 type Percent = Int where 1 <= it <= 99
 
-// The percent of trials that flagged this marker, for each number of replicates in a design's rows.
-fn percents_flagged(csv: Str, design: Str, marker: Str) -> List<Int> {
-  csv.lines()
-    .filter(row => row.starts_with(design) and row.split(',').get(4) == marker)
-    .map(row => {
-      flagged = row.split(',').list()[10].to_float() else panic("it's a share")
-      (100.0 * flagged).round().to_int_clamped(0, 100)
-    })
+// The percent of trials that flagged this marker, for each number of replicates of one design. That
+// has its flies, generations and reads.
+fn percents_flagged(csv: [Row], design: (Int, Int, Int), marker: Str) -> List<Int> {
+  csv.filter(row => design_of(row) == design and row.text("marker") == marker).map(row => {
+    flagged = row.text("flagged").to_float() else panic("it's a share")
+    (100.0 * flagged).round().to_int_clamped(0, 100)
+  })
+}
+
+fn design_of(row: Row) -> (Int, Int, Int) {
+  (row.number("population"), row.number("generations"), row.number("coverage"))
 }
 
 test "the replicates in the summary are enough, going by the CSV, and no more than that" (
@@ -69,16 +84,16 @@ test "the replicates in the summary are enough, going by the CSV, and no more th
   power: Percent,
 ) with scenarios {
   var command = "founders rates --favor other=0.4 --favor gene=1 --population 12,30 --generations 8"
-  command += " {quick} --seed {seed} --power 0.{power.zero_pad(2)}"
+  command += " --coverage 30 {few_trials} --seed {seed} --power 0.{power.zero_pad(2)}"
   with_tool(() => {
-    summary = run_command(command).stdout.replace("over 3", "4").lines().map(line => copy line)
-    csv = run_command("{command} --csv").stdout
-    expect summary[6].words().list() == ["Flies", "Generations", "other", "gene"]
-    for row in summary[7..9] {
-      cells = row.words().list()
-      for column, marker in ["other", "gene"] {
-        told = cells[2 + column].to_int() else panic("it's a number of lines")
-        percents = percents_flagged(csv, "{cells[0]},{cells[1]},", marker)
+    (summary, csv) = (report_from(command).summary_rows(), csv_from(command))
+    expect summary.size == 2
+    for row in summary {
+      expect row.cells.keys() == ["Flies", "Generations", "other", "gene"]
+      for marker in ["other", "gene"] {
+        told = if row.text(marker) == "over3" { 4 } else { row.number(marker) }
+        percents =
+          percents_flagged(csv, (row.number("Flies"), row.number("Generations"), 30), marker)
         expect percents.size == 3
         expect percents[told - 1..].all(percent => percent >= power)
         expect told == 1 or percents[told - 2] < power
@@ -88,22 +103,20 @@ test "the replicates in the summary are enough, going by the CSV, and no more th
 }
 
 test "the same seed gives the same report" with scenarios {
-  with_tool(() => expect run_command(usual) == run_command("{usual} --seed 1"))
+  with_tool(() => expect run_command(one_design) == run_command("{one_design} --seed 1"))
 }
 
 test "a design's results don't depend on which others were asked for" with scenarios {
   with_tool(() => {
     others = "--population 9,30,31 --generations 2,8,9 --coverage 1,30,31"
-    among_others = run_command("{no_design} {others} --csv").stdout
-    alone = run_command("{usual} --csv").stdout
-    expect alone.lines().size == 1 + 3 * 5
-    expect among_others.lines()
-        .filter(line => line.starts_with("30,8,") and line.split(',').get(17) == "30")
-      == alone.lines()[1..]
+    among_others = csv_from("{favoring_gene} {others}")
+    alone = csv_from(one_design)
+    expect alone.size == 3 * 5
+    expect among_others.filter(row => design_of(row) == (30, 8, 30)) == alone
   })
 }
 
-const several = "--population 12,30 --generations 4,8 --coverage 5,30"
+const eight_designs = "--population 12,30 --generations 4,8 --coverage 5,30"
 
 test "prices, a budget and a minimum change no design's results" with scenarios {
   priced = each(
@@ -113,17 +126,18 @@ test "prices, a budget and a minimum change no design's results" with scenarios 
     "--read-cost 1 --budget 30 --min-replicates 3",
   )
   with_tool(() => {
-    (before, after) = ("{no_design} {several}", "{no_design} {several} {priced}")
-    (_, some(details)) = run_command(before).stdout.cut_text("==") else panic("it has no details")
-    expect run_command(after).stdout.ends_with(details)
-    expect results_in(run_command("{after} --csv").stdout)
-      == results_in(run_command("{before} --csv").stdout)
+    (before, after) =
+      ("{favoring_gene} {eight_designs}", "{favoring_gene} {eight_designs} {priced}")
+    expect report_from(after).details == report_from(before).details
+    expect csv_from(after).map(without_prices) == csv_from(before).map(without_prices)
   })
 }
 
-// The CSV's rows, without their cost and plan.
-fn results_in(csv: Str) -> List<Text> {
-  csv.lines().map(row => row.split(',').list()[..18].join(","))
+// The row's headings and cells, in their order, apart from its cost and plan.
+fn without_prices(row: Row) -> List<Text> {
+  row.cells.keys()
+    .filter(column => column != "cost" and column != "plan")
+    .map(column => "{column}: {row.text(column)}")
 }
 
 type Budget = Int where 78 <= it <= 1000
@@ -136,7 +150,8 @@ test "I'm told to run what I can afford, and a plan is the cheapest that works" 
   minimum: Minimum,
 ) with scenarios {
   // At these prices, the cheapest line costs 78 and the dearest experiment 960.
-  var command = "founders rates --favor other=1 --favor far=0 --favor gene=1 {few_trials} {several}"
+  var command =
+    "founders rates --favor other=1 --favor far=0 --favor gene=1 {few_trials} {eight_designs}"
   command += " --fly-cost 1 --pool-cost 10 --read-cost 1 --budget {budget}"
   command += " --seed {seed} --power 0.{power.zero_pad(2)} --min-replicates {minimum}"
   with_tool(() => {
@@ -145,31 +160,32 @@ test "I'm told to run what I can afford, and a plan is the cheapest that works" 
       return
     }
 
-    csv = run_command("{command} --csv").stdout
+    csv = csv_from(command)
     var working = List<Int>(), chosen = List<(Text, Text, Int, Bool)>()
-    for row in csv.lines().filter(line => line.split(',').get(4) == "gene") {
-      cells = row.split(',').list()
-      [flies, generations, lines, reads] =
-        [0, 1, 2, 17].filter_map(at => cells[at].to_int()) else panic("they're counts")
+    for row in csv.filter(any_row => any_row.text("marker") == "gene") {
+      (flies, generations, reads) = design_of(row)
+      lines = row.number("replicates")
       cost = lines * (flies * generations + 2 * (10 + reads))
-      expect cells[18] == "{cost}.00"
+      expect row.text("cost") == "{cost}.00"
 
-      same_depth = csv.lines().filter(other => other.split(',').get(17) == cells[17]).join("\n")
       works = ["other", "gene"].all(target => {
-        percents_flagged(same_depth, "{flies},{generations},", target)[lines - 1..]
-          .all(percent => percent >= power)
+        percents_flagged(csv, design_of(row), target)[lines - 1..].all(percent => percent >= power)
       })
 
       if works and cost <= budget and lines >= minimum { working.push(cost) }
-      if cells[19].is_empty() { continue }
+      if row.text("plan").is_empty() { continue }
       expect lines >= minimum
       var wording = "{lines.with_noun("replicate", "replicates")} of {flies} flies, "
       wording += "{generations} generations, {reads} reads, costing {cost}.00"
-      chosen.push((cells[19], wording, cost, works))
+      chosen.push((row.text("plan"), wording, cost, works))
     }
 
     [(verdict, wording, cost, works)] = chosen else panic("one experiment is chosen")
-    told = run_command(command).stdout.lines()[17 + Int(minimum > 1)]
+    report = report_from(command)
+    expect report.introduction.contains("Minimum:") == (minimum > 1)
+    expect report.summary_rows().size == 8
+
+    told = report.choice()
     expect cost <= budget
     if working.min() is some(lowest) {
       expect (verdict, cost, works) == ("plan", lowest, true)
@@ -183,7 +199,7 @@ test "I'm told to run what I can afford, and a plan is the cheapest that works" 
 
 test "designs are listed by size, then generations, then coverage" with scenarios {
   with_tool(() => {
-    result = run_command("{no_design} --population 9,4 --generations 2,1 --coverage 7,1")
+    result = run_command("{favoring_gene} --population 9,4 --generations 2,1 --coverage 7,1")
     expect result.stdout.lines().filter(line => line.starts_with("==")).join("\n") == """
       == 4 flies, 1 generation, 1 read ==
       == 4 flies, 1 generation, 7 reads ==
@@ -210,7 +226,7 @@ test "repeats of a list are the same as one list, refusals included" (picks: [u8
   parts = picks[..each(2, 3)].map(pick => list_parts[Int(pick) % list_parts.size])
 
   // This budget buys a line of the design that's all 2s, and of no larger one.
-  command = "{no_design} {others} --fly-cost 1000 --read-cost 1000 --budget 8000"
+  command = "{favoring_gene} {others} --fly-cost 1000 --read-cost 1000 --budget 8000"
   with_tool(() => {
     expect run_command("{command} {parts.map(part => "{option}={part}").join(" ")}")
       == run_command("{command} {option}={parts.join(",")}")
@@ -219,17 +235,15 @@ test "repeats of a list are the same as one list, refusals included" (picks: [u8
 
 test "each option reaches the simulation" with scenarios {
   changed = each(
-    "{usual} --seed 2",
-    "{usual} --male-crossovers",
-    "{usual} --false-alarms 0.2",
-    usual.replace("=0.6", "=0.6:1"),
-    usual.replace("--coverage 30", "--coverage 31"),
-    usual.replace("--neutral-trials 39", "--neutral-trials 20"),
+    "{one_design} --seed 2",
+    "{one_design} --male-crossovers",
+    "{one_design} --false-alarms 0.2",
+    one_design.replace("=0.6", "=0.6:1"),
+    one_design.replace("--coverage 30", "--coverage 31"),
+    one_design.replace("--neutral-trials 39", "--neutral-trials 20"),
   )
   with_tool(() => {
-    (_, some(before)) = run_command(usual).stdout.cut_text("==") else panic("it has no details")
-    (_, some(after)) = run_command(changed).stdout.cut_text("==") else panic("it has no details")
-    expect before != after
+    expect report_from(changed).details != report_from(one_design).details
   })
 }
 
@@ -300,7 +314,7 @@ test "the study is run with exactly the options given, however high or low" with
 
 test "--csv prints a header, and a row for each marker and number of replicates" with scenarios {
   with_tool(() => {
-    lines = run_command("{usual} --csv").stdout.lines()
+    lines = run_command("{one_design} --csv").stdout.lines()
     expect lines.size == 1 + 3 * 5
     expect lines[15].ends_with(
       ",same,3,2000000,unlinked,,,0.0000,0.0000,0.0000,0.0000,0.0000,1.0000,1.0000,30,,"
@@ -312,10 +326,13 @@ test "--csv prints a header, and a row for each marker and number of replicates"
 fn check_favoring(name: Str) {
   renamed = founders.replace("gene", "\"{name.replace("\"", "\"\"")}\"")
   favor = shlex.join(["--favor={name}=0.6:1"])
-  scenarios.run(main, autostart: false, files: [("founders", renamed), ("rates", rates)], () => {
-    result = run_command("founders rates {favor} --population 2 --generations 1 {quick}")
+  with_files([("founders", renamed), ("rates", rates)], () => {
+    result = run_command(
+      "founders rates {favor} --population 2 --generations 1 --coverage 30 {few_trials}"
+    )
     expect result.stderr == ""
-    expect result.stdout.lines()[2] == "Favored: {name}, advantage 0.6, dominance 1"
+    expect Report.of(result.stdout).introduction
+      .ends_with("controls\nFavored: {name}, advantage 0.6, dominance 1")
   })
 }
 
@@ -359,29 +376,24 @@ test "a mistake in the options is refused" with scenarios {
 }
 
 test "the help's example makes a plan" with scenarios {
-  scenarios.run(
-    main,
-    autostart: false,
-    files: [("founders.csv", case_founders), ("crossovers.csv", case_rates)],
-    () => {
-      help = run_command("--help").stdout.replace("\\\n", "")
-      example = help.lines().filter_map(line => line.trim().strip_prefix("drift "))[0]
-      result = run_command("{example} --trials 5 --neutral-trials 19 --replicates 3 --power 0.5")
-      expect result.stdout.contains("\nPlan: ")
-    },
-  )
+  with_files([("founders.csv", case_founders), ("crossovers.csv", case_rates)], () => {
+    help = run_command("--help").stdout.replace("\\\n", "")
+    example = help.lines().filter_map(line => line.trim().strip_prefix("drift "))[0]
+    result = run_command("{example} --trials 5 --neutral-trials 19 --replicates 3 --power 0.5")
+    expect result.stdout.contains("\nPlan: ")
+  })
 }
 
 test "a bad price is refused" with scenarios {
   option = each("--fly-cost", "--pool-cost", "--read-cost")
   with_tool(() => {
     for price in ["-1", "1000000.000001"] {
-      expect refusal("{usual} {option} {price}")
+      expect refusal("{one_design} {option} {price}")
         == "drift: {option}: has to be from 0 to a million (see --help)"
     }
 
     for price in ["0.0000001", "1,000", "free", "nan"] {
-      expect refusal("{usual} {option} {price}")
+      expect refusal("{one_design} {option} {price}")
         == "drift: {option} has to be a number with at most 6 decimal places (see --help)"
     }
   })
@@ -390,13 +402,13 @@ test "a bad price is refused" with scenarios {
 test "a bad budget is refused" with scenarios {
   with_tool(() => {
     for budget in ["-0.01", "1000000000000.01"] {
-      expect refusal("{usual} --fly-cost 1 --budget {budget}")
+      expect refusal("{one_design} --fly-cost 1 --budget {budget}")
         == "drift: --budget: has to be from 0 to a trillion (see --help)"
     }
 
-    expect refusal("{usual} --fly-cost 1 --budget 500.001")
+    expect refusal("{one_design} --fly-cost 1 --budget 500.001")
       == "drift: --budget has to be a number with at most 2 decimal places (see --help)"
-    expect refusal("{usual} --budget 500")
+    expect refusal("{one_design} --budget 500")
       == "drift: --budget needs --fly-cost, --pool-cost or --read-cost (see --help)"
   })
 }
@@ -404,7 +416,7 @@ test "a bad budget is refused" with scenarios {
 test "any one price asks for a plan, even if it and the budget are 0" with scenarios {
   option = each("--fly-cost", "--pool-cost", "--read-cost")
   with_tool(() => {
-    expect run_command("{usual} --power 0.5 {option} 0 --budget 0").stdout.lines()[8]
+    expect report_from("{one_design} --power 0.5 {option} 0 --budget 0").choice()
       == "Plan: 2 replicates of 30 flies, 8 generations, 30 reads, costing 0.00"
   })
 }
@@ -475,7 +487,7 @@ test "a mistake in a file is refused, with the file's name" with scenarios {
 
 test "a reader that goes away ends the tool with 141" with scenarios {
   with_tool(() => {
-    process = start_command(usual)
+    process = start_command(one_design)
     process.close_output()
     expect process.wait_for_exit(1m) == 141
   })
@@ -501,7 +513,7 @@ fn check_case(
   stderr: Str = "",
 ) {
   (_, expected) = golden.first_where(file => file.0 == output_file) else panic("it's in golden/")
-  scenarios.run(main, autostart: false, files: [("founders", markers), ("rates", map)], () => {
+  with_files([("founders", markers), ("rates", map)], () => {
     result = run_command("founders rates --trials 40 --neutral-trials 99 {options}")
     expect (result.exit_code, result.stderr) == (0, stderr)
     expect result.stdout == expected.utf8_lossy()
@@ -548,9 +560,9 @@ test "the CSV has each row's coverage and cost, and marks the plan" with scenari
 test "a budget that buys no line is refused, with the lowest cost" with scenarios {
   designs = "--population 60,30 --generations 10 --coverage 50,20 --replicates 4"
   with_tool(() => {
-    expect refusal("{no_design} {designs} {case_prices} --budget 114.99")
+    expect refusal("{favoring_gene} {designs} {case_prices} --budget 114.99")
       == "drift: --budget buys no line of any design: the cheapest costs 115.00"
-    expect run_command("{no_design} {designs} {case_prices} --budget 115").stdout.lines()[11]
+    expect report_from("{favoring_gene} {designs} {case_prices} --budget 115").choice()
       == "No plan. Nearest: 1 replicate of 30 flies, 10 generations, 20 reads, costing 115.00"
   })
 }
@@ -646,8 +658,8 @@ test "with --csv, the warning goes to standard error" with scenarios {
 test "just a marker on X brings the warning, and nothing else changes" with scenarios {
   x_names = ["X", "x", "chrX", "chrx", "CHRX", "cHrX"]
   other_names = ["Y", "XL", "2X", "chr", "chX", "chrX2", "chrchrX"]
-  at = each(0..13)
-  (name, warning) = if at < 6 { (x_names[at], x_warning) } else { (other_names[at - 6], "") }
+  names = x_names.map(name => (name, x_warning)) + other_names.map(name => (name, ""))
+  (name, warning) = names[each(0..names.size)]
 
   // The chromosome is given to a favored marker, a neutral one, or one that never varies. With
   // a _ after its name, it's an autosome that sorts in the same place.
@@ -658,8 +670,8 @@ test "just a marker on X brings the warning, and nothing else changes" with scen
     ("rates", "{rates}{name},0,2\n{name}_,0,2\n"),
   ]
 
-  options = "rates --favor gene=0.6 --population 4,6 --generations 2 {quick}"
-  scenarios.run(main, autostart: false, files: files.map(file => (file.0, file.1[..])), () => {
+  options = "rates --favor gene=0.6 --population 4,6 --generations 2 --coverage 30 {few_trials}"
+  with_files(files.map(file => (file.0, file.1[..])), () => {
     unwarned = run_command("autosome {options}").stdout
     (top, some(rest)) = unwarned.cut_text("\n\n") else panic("it has several blocks")
     expect run_command("named {options}") == CommandResult { stdout: "{top}\n{warning}\n{rest}" }
